@@ -4,3 +4,24 @@
 pub const max_cents = (1 << 53) - 1
 
 pub type Cents = Int where 0 <= it <= max_cents
+
+// Returns none if the amounts add up to more than `max_cents`.
+pub fn total(amounts: [Cents]) -> Cents? {
+  claim if result is some(sum) { sum == amounts.sum() }
+
+  var sum: Cents = 0
+  for amount in amounts { sum = try Cents.of(sum + amount) }
+  sum
+}
+
+// Writes an amount as on a receipt, as in 1,250.00 or -0.50.
+pub fn format(cents: Int) -> Text {
+  sign = if cents < 0 { "-" } else { "" }
+  "{sign}{(cents.abs() / 100).with_commas()}.{(cents.abs() % 100).zero_pad(2)}"
+}
+
+test format {
+  0       => "0.00"
+  -50     => "-0.50"
+  125_007 => "1,250.07"
+}
