@@ -3,6 +3,8 @@
 // It's always the order's whole refund so far that's spread, and a payment is sent what its share
 // has grown by. So no share may shrink as the refund grows, which rules out the usual trick of
 // giving the odd cents to the largest remainders.
+part proofs/shares
+
 import ./money { Cents }
 
 pub fn spread(refund: Cents, paid: [Cents]) -> List<Cents> {
@@ -68,14 +70,16 @@ pub proof fn shares_grow_within_paid(less: Int, more: Int, paid: [Cents], at: In
   }
 }
 
-pub proof fn no_refund_has_no_shares(paid: [Cents], at: Int) { claim share(0, paid, at) == 0 }
+pub proof fn shares_add_up(refund: Int, paid: [Cents]) {
+  require 0 <= refund <= paid.sum()
+  claim range_list(0, paid.size).sum(at => share(refund, paid, at)) == refund
 
-// Both a payment's part of a refund and the rest of it grow with the refund, and both fit.
-proof fn proportion_grows(less: Int, more: Int, paid: Int, total: Int) {
-  require 0 <= less <= more <= total, 0 <= paid <= total
-  claim 0 <= exact_proportion(less, paid, total) <= exact_proportion(more, paid, total) <= paid
-  claim 0
-    <= less - exact_proportion(less, paid, total)
-    <= more - exact_proportion(more, paid, total)
-    <= total - paid
+  if paid.size > 0 {
+    rest = refund - exact_proportion(refund, paid[0], paid.sum())
+    proportion_grows(refund, refund, paid[0], paid.sum())
+    shares_add_up(rest, paid[1..])
+    later_shares_add_up(refund, rest, paid, paid.size - 1)
+  }
 }
+
+pub proof fn no_refund_has_no_shares(paid: [Cents], at: Int) { claim share(0, paid, at) == 0 }

@@ -1,0 +1,165 @@
+// An order, and all that has come back from it. These are the rules for settling returns, with no
+// files or servers.
+part proofs/accounts
+
+import ./histories { Answer, History }
+import ./money { Cents }
+import ./orders { Order }
+import ./pricing
+import ./scans { Scan, Tag }
+import ./shares
+
+// Returns that were settled together. It has what each of the order's payments gets back for them.
+pub data Settlement { refunds: List<Cents> }
+
+// `histories` has one for each of the order's pairs.
+pub type Account {
+  pub readonly order: Order,
+  pub readonly histories: List<History>,
+  pub readonly settlements: List<Settlement>,
+}
+  claim @histories.size == @order.prices.size
+  claim every settlement in @settlements { settlement.refunds.size == @order.paid.size }
+
+  // What a payment has got back depends on which pairs are kept, and not on how the others came
+  // back.
+  claim every payment in 0..@order.paid.size {
+    refunded_to(@settlements, payment)
+      == shares.share(due(@order, @histories), @order.paid, payment)
+  }
+
+  // No card or voucher gets back more than it paid.
+  claim every payment in 0..@order.paid.size {
+    refunded_to(@settlements, payment) <= @order.paid[payment]
+  }
+
+  // Nothing that has been settled is ever changed.
+  claim every method {
+    @order == old @order
+      and (old @settlements).is_prefix_of(@settlements)
+      and every pair in 0..@histories.size {
+        histories.follows((old @histories)[pair], @histories[pair])
+      }
+  }
+
+pub spec fn refunded_to(settlements: [Settlement], payment: Int) -> Int {
+  settlements.sum(settlement => settlement.refunds.get(payment) else 0)
+}
+
+// All that the customer should have back: what they paid, less the price of what they keep.
+pub spec fn due(order: Order, pairs: [History]) -> Int {
+  kept = pairs.map(history => not history.is_refunded())
+  order.paid.sum() - pricing.cost(order.prices, kept, order.sale.offers)
+}
+
+pub type Refusal = unknown_tag(Tag) | already_returned(Scan)
+
+pub fn Account.open(take order: Order) -> Account {
+  pairs = order.prices.map(_ => History.new())
+  prove pairs.map(history => not history.is_refunded()) == order.prices.map(_ => true)
+  prove every payment in 0..order.paid.size { shares.share(0, order.paid, payment) == 0 } by {
+    shares.no_refund_has_no_shares(order.paid, payment)
+  }
+
+  Account { order, histories: pairs, settlements: [] }
+}
+
+// Takes a pair back, to be settled later. Returns false if the same scan has been made before, so
+// that a command can be repeated when nobody knows how far it got.
+pub fn Account.take_back(edit self, scan: Scan) -> Bool {
+  claim @settlements == old @settlements
+
+  pair = @order.sale.pairs.find_where(bought => bought.tag == scan.tag.original)
+    else fail Refusal.unknown_tag(scan.tag)
+  if scan.tag.generation > @histories[pair].generation() { fail Refusal.unknown_tag(scan.tag) }
+  if @histories[pair].wish(scan.tag.generation) is some(wish) {
+    if wish != scan.wish { fail Refusal.already_returned(Scan { tag: scan.tag, wish }) }
+    return false
+  }
+
+  @histories[pair].hand_back(scan.wish)
+  prove @histories.map(history => not history.is_refunded())
+    == (old @histories).map(history => not history.is_refunded())
+  true
+}
+
+// Settles every waiting pair that can be, and reprices the rest. `answers` has what the warehouse
+// said about each of the order's pairs, if anything.
+pub fn Account.settle(edit self, answers: [Answer?]) {
+  require answers.size == @histories.size
+  claim every pair in 0..@histories.size {
+    @histories[pair].is_refunded()
+      == ((old @histories)[pair].is_refunded()
+        or histories.earns_refund((old @histories)[pair].state, answers[pair]))
+  }
+
+  settled = settled_histories(@histories, answers, @settlements.size)
+  if settled == @histories { return }
+
+  before = shares_due(@order, @histories)
+  after = shares_due(@order, settled)
+  proof shares_grow(@order, @histories, settled)
+  var refunds = List<Cents>()
+  for payment in 0..after.size {
+    invariant refunds.size == payment
+    invariant every done in 0..payment { refunds[done] == after[done] - before[done] }
+
+    refunds.push(after[payment] - before[payment])
+  }
+
+  @histories = settled
+  @settlements.push(Settlement { refunds })
+}
+
+fn settled_histories(pairs: [History], answers: [Answer?], settlement: Size) -> List<History> {
+  require answers.size == pairs.size
+  claim result.size == pairs.size
+  claim every pair in 0..pairs.size { histories.follows(pairs[pair], result[pair]) }
+  claim every pair in 0..pairs.size {
+    result[pair].is_refunded()
+      == (pairs[pair].is_refunded() or histories.earns_refund(pairs[pair].state, answers[pair]))
+  }
+
+  var settled = copy pairs
+  for pair, answer in answers { settled[pair].settle(answer, settlement) }
+  settled
+}
+
+// Returns all that each payment should have back.
+fn shares_due(order: Order, pairs: [History]) -> List<Cents> {
+  require pairs.size == order.prices.size
+  claim result.size == order.paid.size
+  claim every payment in 0..result.size {
+    result[payment] == shares.share(due(order, pairs), order.paid, payment)
+  }
+
+  kept = pairs.map(history => not history.is_refunded())
+  price = pricing.bill(order.prices, kept, order.sale.offers).total()
+  shares.spread(order.paid.sum() - price, order.paid)
+}
+
+// However two customers with the same order split up their returns, each card and voucher gets the
+// same back once the same pairs have been refunded.
+pub proof fn separately_is_the_same_as_together(one: Account, other: Account) {
+  require one.order == other.order
+  require every pair in 0..one.histories.size {
+    one.histories[pair].is_refunded() == other.histories[pair].is_refunded()
+  }
+
+  claim every payment in 0..one.order.paid.size {
+    refunded_to(one.settlements, payment) == refunded_to(other.settlements, payment)
+  }
+
+  prove one.histories.map(history => not history.is_refunded())
+    == other.histories.map(history => not history.is_refunded())
+}
+
+// The customer gets back what they paid, less the price of what they keep.
+pub proof fn refunds_add_up(account: Account) {
+  claim range_list(0, account.order.paid.size)
+      .sum(payment => refunded_to(account.settlements, payment))
+    == due(account.order, account.histories)
+
+  shares_grow(account.order, account.histories, account.histories)
+  shares.shares_add_up(due(account.order, account.histories), account.order.paid)
+}

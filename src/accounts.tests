@@ -1,0 +1,59 @@
+import ./samples
+
+fn sample() -> Account { Account.open(Order.of(samples.sale())) }
+
+fn scan_of(text: Str) -> Scan { Scan.read(text) else panic("that's a scan") }
+
+// One visit to the desk, during which the warehouse has the same answer for every exchange.
+fn Account.visit(edit self, scanned: Str, answer: Answer? = none) {
+  for text in scanned.words() { _ = @take_back(scan_of(text)) }
+  @settle(@histories.map(_ => answer))
+}
+
+fn Account.refunds(self) -> List<List<Cents>> { @settlements.map(settlement => settlement.refunds) }
+
+test "a return unwinds the offers that the kept pairs no longer earn" {
+  var account = sample()
+  account.visit("B")  // A and C cost 100.00 + 30.00, where 180.00 was paid.
+  expect account.refunds() == [[3_750, 1_250]]
+}
+
+test "each return takes the earlier ones into account" {
+  var account = sample()
+  for tag in ["B", "A", "C"] { account.visit(tag) }
+  expect account.refunds() == [[3_750, 1_250], [5_250, 1_750], [4_500, 1_500]]
+}
+
+test "an exchanged pair is still paid for, until its replacement comes back" {
+  var account = sample()
+  account.visit("B=42", :reserved("R-1"))
+  account.visit("B.1")
+  expect account.refunds() == [[0, 0], [3_750, 1_250]]
+}
+
+test "an exchange that's unanswered holds up no other return" {
+  var account = sample()
+  account.visit("A=43 B")
+  account.visit("")
+  expect account.refunds() == [[3_750, 1_250]]
+
+  account.visit("", :sold_out)
+  expect account.refunds() == [[3_750, 1_250], [5_250, 1_750]]
+}
+
+test "the same scan again changes nothing, and a different one is refused" {
+  var account = sample()
+  account.visit("A=43 B", each<Answer?>(none, :sold_out, :reserved("R-1")))
+  before = copy account
+
+  expect not account.take_back(scan_of(each("A=43", "B")))
+  expect account.take_back(scan_of(each("A", "A=44"))) fails :already_returned(_)
+  expect account.take_back(scan_of("B=42")) fails :already_returned(_)
+  expect account == before
+}
+
+test "a tag that the customer never got is refused" {
+  var account = sample()
+  account.visit("A=43")
+  expect account.take_back(scan_of(each("D", "a", "A.1", "B.1"))) fails :unknown_tag(_)
+}
