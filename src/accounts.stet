@@ -4,7 +4,7 @@ part proofs/accounts
 
 import ./histories { Answer, History }
 import ./money { Cents }
-import ./orders { Order }
+import ./orders { Order, Payment, ShoeSize }
 import ./pricing
 import ./scans { Scan, Tag }
 import ./shares
@@ -12,11 +12,13 @@ import ./shares
 // Returns that were settled together. It has what each of the order's payments gets back for them.
 pub data Settlement { refunds: List<Cents> }
 
-// `histories` has one for each of the order's pairs.
+// `histories` has one for each of the order's pairs. `confirmations` has the payment server's
+// reference for each payout that it has made, by the payout's key.
 pub type Account {
   pub readonly order: Order,
   pub readonly histories: List<History>,
   pub readonly settlements: List<Settlement>,
+  pub readonly confirmations: Map<Text, Text>,
 }
   claim @histories.size == @order.prices.size
   claim every settlement in @settlements { settlement.refunds.size == @order.paid.size }
@@ -61,8 +63,10 @@ pub fn Account.open(take order: Order) -> Account {
     shares.no_refund_has_no_shares(order.paid, payment)
   }
 
-  Account { order, histories: pairs, settlements: [] }
+  Account { order, histories: pairs, settlements: [], confirmations: Map() }
 }
+
+pub fn Account.id(self) -> Str { @order.sale.id }
 
 // Takes a pair back, to be settled later. Returns false if the same scan has been made before, so
 // that a command can be repeated when nobody knows how far it got.
@@ -137,6 +141,47 @@ fn shares_due(order: Order, pairs: [History]) -> List<Cents> {
   price = pricing.bill(order.prices, kept, order.sale.offers).total()
   shares.spread(order.paid.sum() - price, order.paid)
 }
+
+// ## Work for the servers
+// A key is made only of things that never change, so that a call has the same one in every run.
+
+// Asks for a pair to be set aside, and labeled with `tag`.
+pub data Reservation { key: Text, order: Text, tag: Tag, sku: Text, size: ShoeSize }
+
+// One payment's part of one settlement.
+pub data Payout { key: Text, order: Text, payment: Payment, cents: Cents }
+
+// Returns what to ask the warehouse, if this pair is waiting for an exchange.
+pub fn Account.reservation_for(self, pair: Size) -> Reservation? {
+  :waiting(:exchange(size)) = @histories[pair].state else return none
+  bought = @order.sale.pairs[pair]
+  tag = Tag { original: bought.tag, generation: @histories[pair].generation() + 1 }
+  Reservation { key: "{@id()}:{tag}", order: @id(), tag, sku: bought.sku, size }
+}
+
+pub fn Account.payouts(self, settlement: Size) -> List<Payout> {
+  var payouts = List<Payout>()
+  for at, payment in @order.sale.payments {
+    cents = @settlements[settlement].refunds[at]
+    if cents == 0 { continue }
+    key = "{@id()}:{settlement + 1}:{payment.id}"
+    payouts.push(Payout { key, order: @id(), payment, cents })
+  }
+
+  payouts
+}
+
+pub fn Account.unconfirmed_payouts(self) -> List<Payout> {
+  var payouts = List<Payout>()
+  for settlement in 0..@settlements.size { payouts.append(@payouts(settlement)) }
+  payouts.filter(payout => not @confirmations.has(payout.key))
+}
+
+pub fn Account.confirm(edit self, payout: Payout, take reference: Text) {
+  @confirmations[payout.key] = reference
+}
+
+// ## What accounts promise
 
 // However two customers with the same order split up their returns, each card and voucher gets the
 // same back once the same pairs have been refunded.

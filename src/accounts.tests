@@ -57,3 +57,26 @@ test "a tag that the customer never got is refused" {
   account.visit("A=43")
   expect account.take_back(scan_of(each("D", "a", "A.1", "B.1"))) fails :unknown_tag(_)
 }
+
+test "each generation of a pair is reserved under a key of its own" {
+  var account = sample()
+  expect account.reservation_for(0) is none
+
+  account.visit("A=43", :reserved("R-1"))
+  expect account.reservation_for(0) is none
+
+  account.visit("A.1=44")
+  tag = Tag { original: "A", generation: 2 }
+  expect account.reservation_for(0)
+    == Reservation { key: "1001:A.2", order: "1001", tag, sku: "TRAIL", size: "44" }
+}
+
+test "a payout is owed until it's confirmed, and an exchange has none" {
+  var account = sample()
+  account.visit("A=43", :reserved("R-1"))
+  for tag in ["B", "C"] { account.visit(tag) }
+  account.confirm(account.payouts(1)[0], "re_1")
+
+  owed = account.unconfirmed_payouts().map(payout => "{payout.key} {payout.cents}")
+  expect owed.join(", ") == "1001:2:gift-77 1250, 1001:3:visa-4242 2250, 1001:3:gift-77 750"
+}
