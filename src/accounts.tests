@@ -1,49 +1,39 @@
-import ./samples
-
-fn sample() -> Account { Account.open(Order.of(samples.sale())) }
-
-fn scan_of(text: Str) -> Scan { Scan.read(text) else panic("that's a scan") }
-
-// One visit to the desk, during which the warehouse has the same answer for every exchange.
-fn Account.visit(edit self, scanned: Str, answer: Answer? = none) {
-  for text in scanned.words() { _ = @take_back(scan_of(text)) }
-  @settle(@histories.map(_ => answer))
-}
+import ./samples { scan_of, visit }
 
 fn Account.refunds(self) -> List<List<Cents>> { @settlements.map(settlement => settlement.refunds) }
 
 test "a return unwinds the offers that the kept pairs no longer earn" {
-  var account = sample()
-  account.visit("B")  // A and C cost 100.00 + 30.00, where 180.00 was paid.
+  var account = samples.account()
+  visit(edit account, "B")  // A and C cost 100.00 + 30.00, where 180.00 was paid.
   expect account.refunds() == [[3_750, 1_250]]
 }
 
 test "each return takes the earlier ones into account" {
-  var account = sample()
-  for tag in ["B", "A", "C"] { account.visit(tag) }
+  var account = samples.account()
+  for tag in ["B", "A", "C"] { visit(edit account, tag) }
   expect account.refunds() == [[3_750, 1_250], [5_250, 1_750], [4_500, 1_500]]
 }
 
 test "an exchanged pair is still paid for, until its replacement comes back" {
-  var account = sample()
-  account.visit("B=42", :reserved("R-1"))
-  account.visit("B.1")
+  var account = samples.account()
+  visit(edit account, "B=42", :reserved("R-1"))
+  visit(edit account, "B.1")
   expect account.refunds() == [[0, 0], [3_750, 1_250]]
 }
 
 test "an exchange that's unanswered holds up no other return" {
-  var account = sample()
-  account.visit("A=43 B")
-  account.visit("")
+  var account = samples.account()
+  visit(edit account, "A=43 B")
+  visit(edit account, "")
   expect account.refunds() == [[3_750, 1_250]]
 
-  account.visit("", :sold_out)
+  visit(edit account, "", :sold_out)
   expect account.refunds() == [[3_750, 1_250], [5_250, 1_750]]
 }
 
 test "the same scan again changes nothing, and a different one is refused" {
-  var account = sample()
-  account.visit("A=43 B", each<Answer?>(none, :sold_out, :reserved("R-1")))
+  var account = samples.account()
+  visit(edit account, "A=43 B", each<Answer?>(none, :sold_out, :reserved("R-1")))
   before = copy account
 
   expect not account.take_back(scan_of(each("A=43", "B")))
@@ -53,28 +43,28 @@ test "the same scan again changes nothing, and a different one is refused" {
 }
 
 test "a tag that the customer never got is refused" {
-  var account = sample()
-  account.visit("A=43")
+  var account = samples.account()
+  visit(edit account, "A=43")
   expect account.take_back(scan_of(each("D", "a", "A.1", "B.1"))) fails :unknown_tag(_)
 }
 
 test "each generation of a pair is reserved under a key of its own" {
-  var account = sample()
+  var account = samples.account()
   expect account.reservation_for(0) is none
 
-  account.visit("A=43", :reserved("R-1"))
+  visit(edit account, "A=43", :reserved("R-1"))
   expect account.reservation_for(0) is none
 
-  account.visit("A.1=44")
+  visit(edit account, "A.1=44")
   tag = Tag { original: "A", generation: 2 }
   expect account.reservation_for(0)
     == Reservation { key: "1001:A.2", order: "1001", tag, sku: "TRAIL", size: "44" }
 }
 
 test "a payout is owed until it's confirmed, and an exchange has none" {
-  var account = sample()
-  account.visit("A=43", :reserved("R-1"))
-  for tag in ["B", "C"] { account.visit(tag) }
+  var account = samples.account()
+  visit(edit account, "A=43", :reserved("R-1"))
+  for tag in ["B", "C"] { visit(edit account, tag) }
   account.confirm(account.payouts(1)[0], "re_1")
 
   owed = account.unconfirmed_payouts().map(payout => "{payout.key} {payout.cents}")

@@ -5,6 +5,7 @@ import ./histories { Answer, Wish }
 import ./orders { Order, Pair, Payment, Sale }
 import ./pricing { Offers, Percent, SpendAndSave }
 import ./scans { Scan, Tag }
+import ./statements
 
 // Few positions and generations, so that steps often name the same pair.
 type Position = Int where 0 <= it <= 4
@@ -79,6 +80,31 @@ fn got_back(account: Account, payment: Size) -> Int {
   account.settlements.sum(settlement => settlement.refunds[payment])
 }
 
+// Reads a statement as a customer with a calculator would. In each section, the items have to add
+// up to the total below them, and so do the payments that it's split among.
+fn expect_to_add_up(statement: Str) {
+  for section in statement.split_text("\n\n") {
+    var items = 0, total: Int? = none, payments = 0
+    for line in section.lines() {
+      cell = line.trim().split_text("  ").filter(part => not part.is_blank()).get(1) else continue
+      cents = cell.trim().replace(",", "").replace(".", "").to_int() else continue
+      if ["  Paid ", "  Refund ", "  Price of"].any(label => line.starts_with(label)) {
+        total = cents
+      } else if total is none {
+        items += cents
+      } else {
+        payments += cents
+      }
+    }
+
+    if section.starts_with("Bought") or section.starts_with("Settlement") {
+      expect total == items and total == payments
+    }
+
+    if section.starts_with("Kept") { expect total == items }
+  }
+}
+
 test "an account agrees with the model after every step" (shop: Shop, steps: List<Step>) {
   var account = Account.open(shop.order())
   var generations = [0; 5], waiting = Map<Int, Bool>(), refunded = Set<Int>()
@@ -118,6 +144,7 @@ test "an account agrees with the model after every step" (shop: Shop, steps: Lis
     due = total - shop.price_without(refunded)
     to_card = if total == 0 { 0 } else { due * (total * shop.by_card / 100) / total }
     expect got_back(account, 0) == to_card and got_back(account, 1) == due - to_card
+    expect_to_add_up(statements.statement(account))
   }
 }
 

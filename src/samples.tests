@@ -1,7 +1,10 @@
 // The order that most tests use. Its pairs list at 240.00. The loafers are half price, which leaves
 // 200.00, and that earns a saving of 20.00.
 import json
+import ./accounts { Account }
+import ./histories { Answer }
 import ./orders
+import ./scans { Scan }
 
 pub const order_json = """
   \{
@@ -21,3 +24,13 @@ pub const order_json = """
   """
 
 pub fn sale() -> orders.Sale { json.decode_strict<orders.Sale>(order_json) }
+
+pub fn account() -> Account { Account.open(orders.Order.of(sale())) }
+
+pub fn scan_of(text: Str) -> Scan { Scan.read(text) else panic("that's a scan") }
+
+// One visit to the desk, during which the warehouse has the same answer for every exchange.
+pub fn visit(edit visited: Account, scanned: Str, answer: Answer? = none) {
+  for text in scanned.words() { _ = visited.take_back(scan_of(text)) }
+  visited.settle(visited.histories.map(_ => answer))
+}

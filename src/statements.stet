@@ -1,0 +1,170 @@
+// The customer's itemized explanation: what they bought, what each settlement did, and what they
+// have now.
+import printf
+import unicode
+import ./accounts { Account }
+import ./histories { History }
+import ./money
+import ./orders { Pair, Payment }
+import ./pricing { Bill, Offers }
+import ./scans { Tag }
+
+// A label, and then perhaps an amount and a remark.
+type Row = List<Text>
+
+pub fn statement(account: Account) -> Text {
+  var sections: List<(Text, List<Row>)> = [("Bought", purchase(account))]
+  for settlement in 0..account.settlements.size {
+    sections.push(("Settlement {settlement + 1}", settled(account, settlement)))
+  }
+
+  sections.push(("Not settled yet", waiting(account)))
+  if not account.settlements.is_empty() { sections.push(("Kept", kept(account))) }
+
+  // One table holds every section, so that all the amounts line up.
+  var rows = List<Row>()
+  for (heading, items) in take sections {
+    if items.is_empty() { continue }
+    rows.push([])
+    rows.push([heading])
+    for item in take items { rows.push(indented(item)) }
+  }
+
+  customer = printf.replace_control_chars(account.order.sale.customer)
+  "Order {account.id()} for {customer}\n" + unicode.format_table(rows, [:left, :right])
+}
+
+fn purchase(account: Account) -> List<Row> {
+  sale = account.order.sale
+  bill = bill_after(account, 0)
+  var rows = sale.pairs.map(pair => amount(describe(pair, History.new(), 0), pair.cents))
+  rows.append(discounts(sale.offers, bill))
+  rows.push(amount("Paid", bill.total()))
+  for payment in sale.payments { rows.push(amount("  by {name_of(payment)}", payment.cents)) }
+  rows
+}
+
+fn settled(account: Account, settlement: Size) -> List<Row> {
+  var rows = List<Row>()
+  for at, history in account.histories {
+    rows.append(outcomes(account.order.sale.pairs[at], history, settlement))
+  }
+
+  offers = account.order.sale.offers
+  after = savings(offers, bill_after(account, settlement + 1))
+  for at, (offer, before) in savings(offers, bill_after(account, settlement)) {
+    change = after[at].1 - before
+    if change != 0 { rows.push(amount("Offer unwound: {offer}", change)) }
+  }
+
+  rows.push(amount("Refund", account.settlements[settlement].refunds.sum()))
+  for payout in account.payouts(settlement) {
+    status = if account.confirmations.get(payout.key) is some(reference) {
+      "sent, reference {reference}"
+    } else {
+      "owed, not confirmed yet"
+    }
+
+    rows.push(["  to {name_of(payout.payment)}", money.format(payout.cents), status])
+  }
+
+  rows
+}
+
+// Describes what one settlement did with a pair, or with one of its replacements.
+fn outcomes(pair: Pair, history: History, settlement: Size) -> List<Row> {
+  var rows = List<Row>()
+  for generation in 0..=history.generation() {
+    match history.outcome(generation) {
+      some(:exchanged(exchange)) if exchange.settlement == settlement => {
+        tag = Tag { original: pair.tag, generation: generation + 1 }
+        remark = "exchanged for size {exchange.size}: tag {tag}, reservation {exchange.reservation}"
+        rows.push([describe(pair, history, generation), "", remark])
+      }
+      some(:refunded(refund)) if refund.settlement == settlement => {
+        remark: Text = match refund.wish {
+          :refund => "returned"
+          :exchange(size) => "returned, as size {size} is sold out"
+        }
+
+        rows.push([describe(pair, history, generation), money.format(pair.cents), remark])
+      }
+      else => {}
+    }
+  }
+
+  rows
+}
+
+fn waiting(account: Account) -> List<Row> {
+  var rows = List<Row>()
+  for at, history in account.histories {
+    :waiting(wish) = history.state else continue
+    remark: Text = match wish {
+      :refund => "to be refunded"
+      :exchange(size) => "waiting to hear whether size {size} is in stock"
+    }
+
+    rows.push([describe(account.order.sale.pairs[at], history, history.generation()), "", remark])
+  }
+
+  rows
+}
+
+fn kept(account: Account) -> List<Row> {
+  var rows = List<Row>()
+  for at, history in account.histories {
+    if history.is_refunded() { continue }
+    pair = account.order.sale.pairs[at]
+    rows.push(amount(describe(pair, history, history.generation()), pair.cents))
+  }
+
+  bill = bill_after(account, account.settlements.size)
+  rows.append(discounts(account.order.sale.offers, bill))
+  rows.push(amount("Price of what you keep", bill.total()))
+  rows.push(
+    amount("Refunds in all", account.settlements.sum(settlement => settlement.refunds.sum()))
+  )
+  rows
+}
+
+// Prices what was left after the first `count` settlements.
+fn bill_after(account: Account, count: Size) -> Bill {
+  is_kept = account.histories.map(
+    history => not (history.state is :refunded(refund) and refund.settlement < count)
+  )
+  pricing.bill(account.order.prices, is_kept, account.order.sale.offers)
+}
+
+fn discounts(offers: Offers, bill: Bill) -> List<Row> {
+  earned = savings(offers, bill).filter(((_, cents)) => cents != 0)
+  earned.map(((offer, cents)) => amount(offer, -cents))
+}
+
+// Names each offer, with what it takes off this bill.
+fn savings(offers: Offers, bill: Bill) -> List<(Text, Int)> {
+  var named: List<(Text, Int)> = [
+    ("Second pair {offers.second_pair_percent}% off", bill.second_pair),
+    ("{offers.percent_off}% off the order", bill.percent_off),
+  ]
+  if offers.spend_and_save is some(offer) {
+    name = "Spend {money.format(offer.spend)}, save {money.format(offer.save)}"
+    named.push((name, bill.spend_and_save))
+  }
+
+  named
+}
+
+fn describe(pair: Pair, history: History, generation: Size) -> Text {
+  size = if generation == 0 { pair.size } else { history.exchanges[generation - 1].size }
+  "{Tag { original: pair.tag, generation }} {pair.name}, size {size}"
+}
+
+fn name_of(payment: Payment) -> Text { "{payment.kind.name} {payment.id}" }
+
+fn amount(take label: Text, cents: Int) -> Row { [label, money.format(cents)] }
+
+fn indented(take row: Row) -> Row {
+  row[0].insert(0, "  ")
+  row
+}
