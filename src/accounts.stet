@@ -66,6 +66,28 @@ pub fn Account.open(take order: Order) -> Account {
   Account { order, histories: pairs, settlements: [], confirmations: Map() }
 }
 
+// Puts a saved account back together. Returns none if its parts don't agree, since any refund that
+// was worked out from them could be wrong.
+pub fn Account.restore(
+  take order: Order,
+  take pairs: List<History>,
+  take settlements: List<Settlement>,
+  take confirmations: Map<Text, Text>,
+) -> Account? {
+  if pairs.size != order.prices.size { return none }
+  if not pairs.all(history => history.is_within(settlements.size)) { return none }
+  if not settlements.all(settlement => settlement.refunds.size == order.paid.size) { return none }
+
+  proof shares_grow(order, pairs, pairs)
+  for payment, share in shares_due(order, pairs) {
+    if money.total(settlements.map(settlement => settlement.refunds[payment])) != share {
+      return none
+    }
+  }
+
+  Account { order, histories: pairs, settlements, confirmations }
+}
+
 pub fn Account.id(self) -> Str { @order.sale.id }
 
 // Takes a pair back, to be settled later. Returns false if the same scan has been made before, so

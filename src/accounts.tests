@@ -70,3 +70,21 @@ test "a payout is owed until it's confirmed, and an exchange has none" {
   owed = account.unconfirmed_payouts().map(payout => "{payout.key} {payout.cents}")
   expect owed.join(", ") == "1001:2:gift-77 1250, 1001:3:visa-4242 2250, 1001:3:gift-77 750"
 }
+
+test "an account is restored only if its parts agree" {
+  var account = samples.account()
+  visit(edit account, "A=43", :reserved("R-1"))
+  visit(edit account, "B")
+  restored = Account.restore(account.order, account.histories, account.settlements, Map())
+  expect restored == account
+
+  refunds: List<List<Cents>> = each<List<List<Cents>>>(
+    [[0, 0], [3_751, 1_249]],
+    [[0, 0], [3_750]],
+    [[3_750, 1_250]],
+    [[money.max_cents, 0], [3_750, 1_250]],
+  )
+  damaged = refunds.map(cents => Settlement { refunds: cents })
+  expect Account.restore(account.order, account.histories, damaged, Map()) is none
+  expect Account.restore(account.order, [], account.settlements, Map()) is none
+}

@@ -57,6 +57,12 @@ pub fn History.wish(self, generation: Size) -> Wish? {
   }
 }
 
+// Says whether every outcome belongs to one of the order's settlements.
+pub fn History.is_within(self, settlement_count: Size) -> Bool {
+  if @state is :refunded(refund) and refund.settlement >= settlement_count { return false }
+  @exchanges.all(exchange => exchange.settlement < settlement_count)
+}
+
 // Takes back the pair that the customer has now.
 pub fn History.hand_back(edit self, wish: Wish) {
   require @state is :kept

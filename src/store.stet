@@ -1,0 +1,69 @@
+// Keeps each order's account in a folder of its own, as ID/account.json.
+import io
+import json { Json }
+import ./accounts { Account, Settlement }
+import ./histories { History }
+import ./orders { Id, Order, Sale }
+
+pub data Store { folder: Path }
+
+pub type Refusal = unknown_order(Id) | id_taken(Id)
+pub data Damaged { order: Id, reason: Text }
+
+data Saved {
+  sale: Sale,
+  histories: List<History>,
+  settlements: List<Settlement>,
+  confirmations: Map<Text, Text>,
+}
+
+Saved is Json { is_saved = true }
+
+// Adding the same order again keeps its returns.
+pub fn Store.add(self, take order: Order) {
+  id = copy order.sale.id
+  io.make_folders("{@folder}/{id}")
+  _lock = @lock(id)
+  account = @load(id) catch Refusal(_) { Account.open(order) }
+  if account.order != order { fail Refusal.id_taken(id) }
+  @save(account)
+}
+
+// Keeps other runs from changing this order, until the result is dropped.
+pub fn Store.lock(self, id: Id) -> io.Lock {
+  io.lock("{@folder}/{id}/") catch io.Error { reason: :missing, .. } {
+    fail Refusal.unknown_order(id)
+  }
+}
+
+pub fn Store.load(self, id: Id) -> Account {
+  contents = io.read(@file(id)) catch io.Error { reason: :missing, .. } {
+    fail Refusal.unknown_order(id)
+  }
+
+  saved = json.decode_saved<Saved>(contents) catch e { fail Damaged { order: id, reason: "{e}" } }
+  Saved { sale, histories, settlements, confirmations } = take saved
+
+  // On a disk that ignores case, this is how another order's file turns up.
+  if sale.id != id {
+    fail Damaged { order: id, reason: "it's for order {sale.id}" }
+  }
+
+  order = Order.of(sale) catch e { fail Damaged { order: id, reason: "{e}" } }
+  Account.restore(order, histories, settlements, confirmations)
+    else fail Damaged { order: id, reason: "its refunds don't match its returns" }
+}
+
+// The caller has to hold the order's lock.
+pub fn Store.save(self, account: Account) {
+  saved = Saved {
+    sale: account.order.sale,
+    histories: account.histories,
+    settlements: account.settlements,
+    confirmations: account.confirmations,
+  }
+
+  io.save(@file(account.order.sale.id), json.encode(saved))
+}
+
+fn Store.file(self, id: Id) -> Path { "{@folder}/{id}/account.json" }
