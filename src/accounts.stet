@@ -56,6 +56,18 @@ pub spec fn due(order: Order, pairs: [History]) -> Int {
 
 pub type Refusal = unknown_tag(Tag) | already_returned(Scan)
 
+pub Refusal is Shown {
+  fn text(self) -> Text {
+    match self {
+      :unknown_tag(tag) => "this order has no pair with the tag {tag}"
+      :already_returned(earlier) => match earlier.wish {
+        :refund => "{earlier.tag} has already been handed back for a refund"
+        :exchange(size) => "{earlier.tag} has already been handed back in exchange for size {size}"
+      }
+    }
+  }
+}
+
 pub fn Account.open(take order: Order) -> Account {
   pairs = order.prices.map(_ => History.new())
   prove pairs.map(history => not history.is_refunded()) == order.prices.map(_ => true)
@@ -201,6 +213,10 @@ pub fn Account.unconfirmed_payouts(self) -> List<Payout> {
 
 pub fn Account.confirm(edit self, payout: Payout, take reference: Text) {
   @confirmations[payout.key] = reference
+}
+
+pub fn Account.is_finished(self) -> Bool {
+  @unconfirmed_payouts().is_empty() and not @histories.any(history => history.state is :waiting(_))
 }
 
 // ## What accounts promise

@@ -1,24 +1,33 @@
 // The command line of a shoe store's returns desk. README.md describes each command.
 import cli
+import error
 import io
 import json
 import settings
 import system
+import ./accounts
+import ./desk { Desk }
 import ./orders { Id, Order, Sale }
+import ./payments
+import ./scans { Scan }
 import ./statements
 import ./store { Store }
 
 // Settles returns and size exchanges.
 type Command =
-  | add(file: cli.File)  // add an order from a JSON file
-  | show(order: Id)      // print an order's statement
+  | add(file: cli.File)              // add an order from a JSON file
+  | settle(order: Id, pairs: Scans)  // take pairs back: TAG for a refund, TAG=SIZE for an exchange
+  | show(order: Id)                  // print an order's statement
 
 Command is cli.Cli
+
+type Scans = List<Scan> where it.size > 0
 
 // The exit codes.
 const done = 0
 const refused = 1
 const failed = 2
+const unfinished = 3
 
 data BadOrder { reason: Text }
 
@@ -30,10 +39,22 @@ fn add(orders_store: Store, file: Path) {
   io.write_stdout("Order {id} is on file.\n")
 }
 
+fn open_desk(take orders_store: Store) -> Desk {
+  Desk { store: orders_store, payments: payments.configured() }
+}
+
+fn settle(returns_desk: Desk, id: Id, scanned: [Scan]) -> u8 {
+  account = returns_desk.settle(id, scanned)
+  io.write_stdout(statements.statement(account))
+  if account.is_finished() { return done }
+  report(unfinished, "order {id} isn't finished")
+}
+
 fn run(command: Command) -> u8 {
   orders_store = Store { folder: settings.path("RETURNS_DIR") else "data" }
   match command {
     :add(file) => add(orders_store, file.path())
+    :settle(id, scanned) => return settle(open_desk(orders_store), id, scanned)
     :show(id) => io.write_stdout(statements.statement(orders_store.load(id)))
   }
 
@@ -49,11 +70,13 @@ fn main() -> u8 {
   run(command) catch e {
     match e {
       BadOrder(bad) => report(refused, "can't add the order: {bad.reason}")
+      accounts.Refusal(reason) => report(refused, "nothing was taken back: {reason}")
       store.Refusal(:unknown_order(id)) => report(refused, "there's no order {id}")
       store.Refusal(:id_taken(id)) => report(refused, "a different order has the id {id}")
       store.Damaged(damage) =>
         report(failed, "the file of order {damage.order} is damaged: {damage.reason}")
       io.Error(reason) => report(failed, "{reason}")
+      error.Error(reason) => report(failed, reason.operator_message())
       settings.Invalid(reason) => report(failed, "{reason}")
     }
   }

@@ -1,15 +1,25 @@
-// These tests run the real main on a simulated machine.
+// These tests run the real main on a simulated machine, against the fake servers in fakes.tests.
 import server/scenarios {
-  CommandResult, check_all_or_nothing, check_concurrent, read_file, run_command, write_file,
+  Behavior, CommandResult, Peers, check_all_or_nothing, check_concurrent, peer_address, set_peer,
+  set_peer_behavior, read_file, run_command, write_file,
 }
+import ./fakes
 import ./samples
 
 with scenarios
+with Peers = fakes.Servers {}
 
 const account_file = "data/1001/account.json"
 
 fn with_empty_desk(story: fn()) {
-  scenarios.run(main, autostart: false, files: [("order.json", samples.order_json)], story)
+  variables: [Str] = ["PAYMENTS_URL={peer_address("payments")}", "PAYMENTS_TOKEN=payments-token"]
+  scenarios.run(
+    main,
+    autostart: false,
+    settings: variables,
+    files: [("order.json", samples.order_json)],
+    story,
+  )
 }
 
 // Runs a story at a desk that has the sample order on file.
@@ -79,5 +89,97 @@ test "only one of two orders with the same id is added" {
   with_empty_desk(() => {
     write_file("rival.json", samples.order_json.replace("Ann", "Bob"))
     check_concurrent("add order.json", "add rival.json", reads: ["show 1001"])
+  })
+}
+
+// ## Refunds
+
+test "a return is refunded to the card and the voucher, and explained" {
+  with_desk(() => {
+    run = run_command("settle 1001 B")
+    expect Peers.refunded() == [3_750, 1_250]
+    expect run == run_command("show 1001") and run.exit_code == 0
+    expect run.stdout.contains("37.50  sent, reference re_1\n")
+    expect run.stdout.contains("12.50  sent, reference re_2\n")
+  })
+}
+
+test "pairs refund the same, together or apart and in any order" {
+  with_desk(() => {
+    for scanned in each("A B", "A,B", "B,A").split(',') {
+      expect run_command("settle 1001 {scanned}").exit_code == 0
+    }
+
+    expect Peers.refunded() == [9_000, 3_000]
+
+    expect run_command("settle 1001 C").exit_code == 0
+    expect Peers.refunded() == [13_500, 4_500]
+  })
+}
+
+test "a pair that's scanned again isn't refunded again, even if its order is added again" {
+  with_desk(() => {
+    first = run_command("settle 1001 B B")
+    expect run_command("add order.json").exit_code == 0
+    expect run_command("settle 1001 B")
+      == CommandResult { stdout: first.stdout, stderr: "returns: B has already been handed back\n" }
+    expect Peers.refunded() == [3_750, 1_250] and Peers.calls == 2
+  })
+}
+
+test "one bad scan stops them all" {
+  with_desk(() => {
+    before = read_file(account_file)
+    expect run_command("settle 1001 B D")
+      == failure(1, "nothing was taken back: this order has no pair with the tag D")
+    expect run_command("settle 1001 B B=42")
+      == failure(1, "nothing was taken back: B has already been handed back for a refund")
+    expect run_command("settle 1002 B") == failure(1, "there's no order 1002")
+    expect run_command(
+      each("settle 1001", "settle 1001 B A=", "PAYMENTS_URL= settle 1001 B")
+    ).exit_code == 2
+    expect read_file(account_file) == before and Peers.calls == 0
+  })
+}
+
+test "a refund that isn't confirmed stays owed" {
+  with_desk(() => {
+    set_peer_behavior(
+      "payments",
+      each(
+        Behavior { response: :down },
+        Behavior { response: :status(402) },
+        Behavior { response: :late(2s) },
+        Behavior { delay: 20s },
+        Behavior { body: "<html>" },
+        Behavior { body: `{"status": "declined", "reference": "re_9"}` },
+      ),
+    )
+    run = run_command("settle 1001 B")
+    expect run.exit_code == 3 and run.stderr.contains("the refund to visa-4242 isn't confirmed")
+    expect run.stdout.count("owed, not confirmed yet") == 2 and not run.stdout.contains("sent")
+
+    set_peer("payments", :ok)
+    expect run_command("settle 1001 B").exit_code == 0
+    expect Peers.refunded() == [3_750, 1_250]
+  })
+}
+
+test "a voucher that's declined holds up no other refund, and its share goes nowhere else" {
+  with_desk(() => {
+    Peers.decline("gift-77")
+    expect run_command("settle 1001 A").exit_code == 3
+    expect run_command("settle 1001 B C").exit_code == 3
+    expect Peers.refunded() == [13_500, 0]
+  })
+}
+
+test "nothing is sent for an account whose amounts have been changed" {
+  with_desk(() => {
+    expect run_command("settle 1001 B").exit_code == 0
+    replace_in_file(account_file, "3750", "750")
+    expect run_command("settle 1001 A")
+      == failure(2, "the file of order 1001 is damaged: its refunds don't match its returns")
+    expect Peers.refunded() == [3_750, 1_250]
   })
 }
