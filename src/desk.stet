@@ -8,8 +8,9 @@ import ./orders { Id }
 import ./payments { Payments }
 import ./scans { Scan }
 import ./store { Store }
+import ./warehouse { Warehouse }
 
-pub data Desk { store: Store, payments: Payments }
+pub data Desk { store: Store, warehouse: Warehouse, payments: Payments }
 
 // Takes back all of the scanned pairs or none, and then does all that it can of the order's
 // unfinished work.
@@ -20,18 +21,40 @@ pub fn Desk.settle(self, id: Id, scanned: [Scan]) -> Account {
     if not account.take_back(scan) { Log.line("returns: {scan.tag} has already been handed back") }
   }
 
-  account.settle(List.filled<Answer?>(account.histories.size, none))
   @store.save(account)
+  answers = @ask_warehouse(account)
+  account.settle(answers)
+  @store.save(account)
+  @send_payouts(edit account)
+  @store.save(account)
+  account
+}
 
+// Returns the answer for each of the order's pairs, or none if it needs none or didn't get one.
+fn Desk.ask_warehouse(self, account: Account) -> List<Answer?> {
+  var answers = List.filled<Answer?>(account.histories.size, none)
+  for pair in 0..answers.size {
+    wanted = account.reservation_for(pair) else continue
+    answers[pair] = @warehouse.reserve(wanted) catch e {
+      Log.line(
+        "returns: order {wanted.order}: size {wanted.size} of {wanted.sku} isn't confirmed: {e}"
+      )
+      continue
+    }
+  }
+
+  answers
+}
+
+fn Desk.send_payouts(self, edit account: Account) {
   for payout in account.unconfirmed_payouts() {
     reference = @payments.refund(payout) catch e {
-      Log.line("returns: order {id}: the refund to {payout.payment.id} isn't confirmed: {e}")
+      Log.line(
+        "returns: order {payout.order}: the refund to {payout.payment.id} isn't confirmed: {e}"
+      )
       continue
     }
 
     account.confirm(payout, reference)
   }
-
-  @store.save(account)
-  account
 }

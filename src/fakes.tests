@@ -11,6 +11,8 @@ pub shared data Servers {
   answered: Map<Text, Answered> = Map(),  // by server and idempotency key
   refunds: List<(Text, Int)> = [],
   declined: Set<Text> = Set(),
+  stock: List<Text> = ["TRAIL 43", "TRAIL 44", "LOAFER 42"],  // one for each pair
+  reserved: List<Text> = [],                                  // the tags of the replacements
 }
 
 pub Servers is Peers {
@@ -26,6 +28,7 @@ pub Servers is Peers {
 
     response = match request.route {
       ["POST", "refunds"] if request.peer == "payments" => @refund(request)
+      ["POST", "reservations"] if request.peer == "warehouse" => @reserve(request)
       else => FakeResponse { status: 404 }
     }
 
@@ -47,6 +50,17 @@ fn Servers.refund(edit self, request: PeerRequest) -> FakeResponse {
   FakeResponse { body: "\{\"status\": \"refunded\", \"reference\": \"re_{@refunds.size}\"}" }
 }
 
+fn Servers.reserve(edit self, request: PeerRequest) -> FakeResponse {
+  tag = request.text_at("tag")
+  expect not @reserved.has(tag)  // No pair is exchanged twice.
+
+  shelf = @stock.find("{request.text_at("sku")} {request.text_at("size")}")
+    else return FakeResponse { body: `{"status": "sold_out"}` }
+  _ = @stock.remove(shelf)
+  @reserved.push(tag)
+  FakeResponse { body: "\{\"status\": \"reserved\", \"reference\": \"R-{@reserved.size}\"}" }
+}
+
 fn Servers.refunded_to(self, payment: Str) -> Int {
   @refunds.filter(((to, _)) => to == payment).sum(((_, cents)) => cents)
 }
@@ -55,3 +69,7 @@ fn Servers.refunded_to(self, payment: Str) -> Int {
 pub fn Servers.refunded(self) -> List<Int> { paid.map((payment, _) => @refunded_to(payment)) }
 
 pub fn Servers.decline(edit self, payment: Str) { @declined.add(payment) }
+
+pub fn Servers.restock(edit self, shoes: Str) { @stock.push(shoes) }
+
+pub fn Servers.replacements(self) -> Text { @reserved.sorted().join(" ") }

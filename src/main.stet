@@ -12,6 +12,7 @@ import ./payments
 import ./scans { Scan }
 import ./statements
 import ./store { Store }
+import ./warehouse
 
 // Settles returns and size exchanges.
 type Command =
@@ -40,7 +41,7 @@ fn add(orders_store: Store, file: Path) {
 }
 
 fn open_desk(take orders_store: Store) -> Desk {
-  Desk { store: orders_store, payments: payments.configured() }
+  Desk { store: orders_store, warehouse: warehouse.configured(), payments: payments.configured() }
 }
 
 fn settle(returns_desk: Desk, id: Id, scanned: [Scan]) -> u8 {

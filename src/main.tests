@@ -12,7 +12,12 @@ with Peers = fakes.Servers {}
 const account_file = "data/1001/account.json"
 
 fn with_empty_desk(story: fn()) {
-  variables: [Str] = ["PAYMENTS_URL={peer_address("payments")}", "PAYMENTS_TOKEN=payments-token"]
+  variables: [Str] = [
+    "PAYMENTS_URL={peer_address("payments")}",
+    "PAYMENTS_TOKEN=payments-token",
+    "WAREHOUSE_URL={peer_address("warehouse")}",
+    "WAREHOUSE_TOKEN=warehouse-token",
+  ]
   scenarios.run(
     main,
     autostart: false,
@@ -181,5 +186,77 @@ test "nothing is sent for an account whose amounts have been changed" {
     expect run_command("settle 1001 A")
       == failure(2, "the file of order 1001 is damaged: its refunds don't match its returns")
     expect Peers.refunded() == [3_750, 1_250]
+  })
+}
+
+// ## Exchanges
+
+test "a size that's in stock is reserved, and nothing is refunded" {
+  with_desk(() => {
+    run = run_command("settle 1001 A=43")
+    expect run.exit_code == 0
+    expect run.stdout.contains("exchanged for size 43: tag A.1, reservation R-1\n")
+    expect run_command("settle 1001 A=43").stdout == run.stdout
+    expect run_command("settle 1001 A") == failure(
+      1,
+      "nothing was taken back: A has already been handed back in exchange for size 43",
+    )
+    expect Peers.replacements() == "A.1" and Peers.refunded() == [0, 0]
+  })
+}
+
+test "a size that's gone is refunded, and isn't reserved once it's back" {
+  with_desk(() => {
+    run = run_command("settle 1001 B=45")
+    expect run.exit_code == 0 and run.stdout.contains("returned, as size 45 is sold out\n")
+
+    Peers.restock("LOAFER 45")
+    expect run_command("settle 1001 B=45").stdout == run.stdout
+    expect Peers.replacements() == "" and Peers.refunded() == [3_750, 1_250]
+  })
+}
+
+test "each payment gets one refund for all the pairs of a visit" {
+  with_desk(() => {
+    expect run_command("settle 1001 A=43 B=45 C").exit_code == 0
+    expect Peers.replacements() == "A.1"
+    expect Peers.refunds == [("visa-4242", 6_000), ("gift-77", 2_000)]
+  })
+}
+
+test "a replacement can be exchanged or refunded" {
+  with_desk(() => {
+    for scan in ["A=43", "A.1=44", "A.2"] {
+      expect run_command("settle 1001 {scan}").exit_code == 0
+    }
+
+    expect Peers.replacements() == "A.1 A.2" and Peers.refunded() == [5_250, 1_750]
+  })
+}
+
+test "a warehouse that gives no answer never causes a refund" {
+  with_desk(() => {
+    set_peer_behavior(
+      "warehouse",
+      each(
+        Behavior { response: :down },
+        Behavior { response: :status(404) },
+        Behavior { response: :status(409) },
+        Behavior { response: :late(2s) },
+        Behavior { delay: 20s },
+        Behavior { body: "<html>" },
+        Behavior { body: `{"status": "checking"}` },
+        Behavior { body: `{"status": "reserved"}` },
+      ),
+    )
+    run = run_command("settle 1001 A=43 B")
+    expect run.exit_code == 3 and run.stderr.contains("size 43 of TRAIL isn't confirmed")
+    expect run.stdout.contains("waiting to hear whether size 43 is in stock")
+    expect run_command("settle 1001 A").exit_code == 1
+    expect Peers.refunded() == [3_750, 1_250]  // That's for B alone.
+
+    set_peer("warehouse", :ok)
+    expect run_command("settle 1001 A=43 B").exit_code == 0
+    expect Peers.replacements() == "A.1" and Peers.refunded() == [3_750, 1_250]
   })
 }
