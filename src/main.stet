@@ -18,6 +18,7 @@ import ./warehouse
 type Command =
   | add(file: cli.File)              // add an order from a JSON file
   | settle(order: Id, pairs: Scans)  // take pairs back: TAG for a refund, TAG=SIZE for an exchange
+  | resume                           // finish every order's unconfirmed exchanges and refunds
   | show(order: Id)                  // print an order's statement
 
 Command is cli.Cli
@@ -48,7 +49,24 @@ fn settle(returns_desk: Desk, id: Id, scanned: [Scan]) -> u8 {
   account = returns_desk.settle(id, scanned)
   io.write_stdout(statements.statement(account))
   if account.is_finished() { return done }
-  report(unfinished, "order {id} isn't finished")
+  report(unfinished, "order {id} isn't finished, so run `returns resume` later")
+}
+
+// An order that can't be finished, or even read, holds up no other.
+fn resume(returns_desk: Desk) -> u8 {
+  var exit_code: u8 = done
+  for id in returns_desk.store.order_ids() {
+    outcome = {
+      if returns_desk.store.load(id).is_finished() { continue }
+      settle(returns_desk, id, [])
+    } catch e {
+      report(failed, "order {id} wasn't resumed: {e}")
+    }
+
+    if outcome != done and exit_code != failed { exit_code = outcome }
+  }
+
+  exit_code
 }
 
 fn run(command: Command) -> u8 {
@@ -56,6 +74,7 @@ fn run(command: Command) -> u8 {
   match command {
     :add(file) => add(orders_store, file.path())
     :settle(id, scanned) => return settle(open_desk(orders_store), id, scanned)
+    :resume => return resume(open_desk(orders_store))
     :show(id) => io.write_stdout(statements.statement(orders_store.load(id)))
   }
 
@@ -72,10 +91,8 @@ fn main() -> u8 {
     match e {
       BadOrder(bad) => report(refused, "can't add the order: {bad.reason}")
       accounts.Refusal(reason) => report(refused, "nothing was taken back: {reason}")
-      store.Refusal(:unknown_order(id)) => report(refused, "there's no order {id}")
-      store.Refusal(:id_taken(id)) => report(refused, "a different order has the id {id}")
-      store.Damaged(damage) =>
-        report(failed, "the file of order {damage.order} is damaged: {damage.reason}")
+      store.Refusal(reason) => report(refused, "{reason}")
+      store.Damaged(reason) => report(failed, "{reason}")
       io.Error(reason) => report(failed, "{reason}")
       error.Error(reason) => report(failed, reason.operator_message())
       settings.Invalid(reason) => report(failed, "{reason}")

@@ -260,3 +260,43 @@ test "a warehouse that gives no answer never causes a refund" {
     expect Peers.replacements() == "A.1" and Peers.refunded() == [3_750, 1_250]
   })
 }
+
+// ## Resuming
+
+test "resume finishes what the servers didn't answer, and then has nothing to do" {
+  with_desk(() => {
+    for peer in ["warehouse", "payments"] { set_peer(peer, :down) }
+    expect run_command("settle 1001 A=43 B=45 C").exit_code == 3
+    run = run_command("resume")
+    expect run.exit_code == 3
+    expect run.stderr.ends_with("order 1001 isn't finished, so run `returns resume` later\n")
+
+    for peer in ["warehouse", "payments"] { set_peer(peer, :ok) }
+    expect run_command("resume") == run_command("show 1001")
+    expect Peers.replacements() == "A.1" and Peers.refunded() == [6_000, 2_000]
+    expect run_command("resume") == CommandResult {}
+  })
+}
+
+test "resume goes on past a damaged order and stray files" {
+  with_desk(() => {
+    set_peer("payments", :down)
+    expect run_command("settle 1001 B").exit_code == 3
+    set_peer("payments", :ok)
+    for stray in ["0999/account.json", "0998/other", "README", "notes.txt"] {
+      write_file("data/{stray}", "?")
+    }
+
+    run = run_command("resume")
+    expect run.exit_code == 2 and run.stderr.lines().size == 1
+    expect run.stderr.contains("the file of order 0999 is damaged")
+    expect Peers.refunded() == [3_750, 1_250]
+  })
+}
+
+test "resume doesn't take a missing folder for an empty one" {
+  with_desk(() => {
+    expect run_command("RETURNS_DIR=elsewhere resume")
+      == failure(2, `"elsewhere": no such file or folder`)
+  })
+}

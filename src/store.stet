@@ -8,7 +8,21 @@ import ./orders { Id, Order, Sale }
 pub data Store { folder: Path }
 
 pub type Refusal = unknown_order(Id) | id_taken(Id)
+
+pub Refusal is Shown {
+  fn text(self) -> Text {
+    match self {
+      :unknown_order(id) => "there's no order {id}"
+      :id_taken(id) => "a different order has the id {id}"
+    }
+  }
+}
+
 pub data Damaged { order: Id, reason: Text }
+
+pub Damaged is Shown {
+  fn text(self) -> Text { "the file of order {@order} is damaged: {@reason}" }
+}
 
 data Saved {
   sale: Sale,
@@ -27,6 +41,12 @@ pub fn Store.add(self, take order: Order) {
   account = @load(id) catch Refusal(_) { Account.open(order) }
   if account.order != order { fail Refusal.id_taken(id) }
   @save(account)
+}
+
+// Leaves out stray files, and any folder that an interrupted `add` left empty.
+pub fn Store.order_ids(self) -> List<Id> {
+  ids = io.list_names(@folder).filter_map(name => Id.of(name))
+  ids.filter(id => io.exists(@file(id)))
 }
 
 // Keeps other runs from changing this order, until the result is dropped.
