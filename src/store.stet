@@ -61,6 +61,10 @@ pub fn Store.load(self, id: Id) -> Account {
     fail Refusal.unknown_order(id)
   }
 
+  // An earlier run may have died halfway through a save. A power cut mustn't undo that save once
+  // this run has reported it, or refused something because of it.
+  io.sync_parent(@file(id))
+
   saved = json.decode_saved<Saved>(contents) catch e { fail Damaged { order: id, reason: "{e}" } }
   Saved { sale, histories, settlements, confirmations } = take saved
 
