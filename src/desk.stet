@@ -15,6 +15,17 @@ pub data Desk { store: Store, warehouse: Warehouse, payments: Payments }
 // Takes back all of the scanned pairs or none, and then does all that it can of the order's
 // unfinished work.
 pub fn Desk.settle(self, id: Id, scanned: [Scan]) -> Account {
+  // The servers are only asked for work that's on the disk, where a later run will find it.
+  claim before Desk.ask_warehouse(_, asked) {
+    last Store.save(_, saved) returned _ and identical(saved, asked)
+  }
+
+  claim before Desk.send_payouts(_, paying) {
+    last Store.save(_, saved) returned _ and identical(saved, paying)
+  }
+
+  claim never uses network except [Desk.ask_warehouse, Desk.send_payouts]
+
   _lock = @store.lock(id)
   var account = @store.load(id)
   for scan in scanned {
@@ -32,6 +43,15 @@ pub fn Desk.settle(self, id: Id, scanned: [Scan]) -> Account {
 
 // Returns the answer for each of the order's pairs, or none if it needs none or didn't get one.
 fn Desk.ask_warehouse(self, account: Account) -> List<Answer?> {
+  // No answer is made up, so a failed call can't be taken for a size that's gone.
+  claim every pair, answer in result {
+    if answer is some(said) {
+      any Warehouse.reserve(_, wanted) returned reply {
+        reply == said and account.reservation_for(pair) == wanted
+      }
+    }
+  }
+
   var answers = List.filled<Answer?>(account.histories.size, none)
   for pair in 0..answers.size {
     wanted = account.reservation_for(pair) else continue
@@ -47,6 +67,10 @@ fn Desk.ask_warehouse(self, account: Account) -> List<Answer?> {
 }
 
 fn Desk.send_payouts(self, edit account: Account) {
+  claim before Account.confirm(_, confirmed, receipt) {
+    last Payments.refund(_, sent) returned reply and sent == confirmed and reply == receipt
+  }
+
   for payout in account.unconfirmed_payouts() {
     reference = @payments.refund(payout) catch e {
       Log.line(
