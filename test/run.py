@@ -1,0 +1,79 @@
+#!/usr/bin/env python3
+# Runs the built program, $PROGRAM, against the stand-in servers over a real socket, at $PORT. It
+# runs in an empty folder.
+import collections
+import json
+import os
+import pathlib
+import subprocess
+import sys
+import threading
+
+examples = pathlib.Path(__file__).resolve().parent.parent / "examples"
+sys.dont_write_bytecode = True
+sys.path.insert(0, str(examples))
+from servers import Servers
+
+servers = Servers(int(os.environ["PORT"]))
+threading.Thread(target=servers.serve_forever, daemon=True).start()
+for name in ["WAREHOUSE", "PAYMENTS"]:
+    os.environ[f"{name}_URL"] = f"http://127.0.0.1:{servers.server_port}"
+    os.environ[f"{name}_TOKEN"] = "placeholder-token"
+
+
+def returns(*arguments):
+    command = [os.environ["PROGRAM"], *arguments]
+    return subprocess.run(command, check=True, stdout=subprocess.PIPE, text=True).stdout
+
+
+def refunded(order):
+    totals = collections.Counter()
+    for refund in servers.refunds:
+        if refund["order"] == order:
+            totals[refund["payment"]] += refund["cents"]
+    return dict(totals)
+
+
+def test_the_example():
+    returns("add", examples / "order.json")
+    statement = returns("settle", "1001", "A=43", "B=45")
+    assert statement == returns("show", "1001")
+    assert "37.50  sent, reference re_1" in statement, statement
+    assert servers.reservations == [{"order": "1001", "tag": "A.1", "sku": "TRAIL", "size": "43"}]
+    assert refunded("1001") == {"visa-4242": 3750, "gift-77": 1250}
+    assert returns("resume") == ""
+
+
+def test_a_huge_order(pair_count=10_000, payment_count=100):
+    prices = [10_000 + 2 * i for i in range(pair_count)]
+    total = sum(prices) - sum(prices[::-1][1::2]) // 2
+    paid = {f"p{i}": total // payment_count for i in range(payment_count)}
+    paid["p0"] += total % payment_count
+    pathlib.Path("huge.json").write_text(json.dumps({
+        "id": "huge",
+        "customer": "Marching Band",
+        "pairs": [
+            {"tag": f"T{i}", "sku": "BOOT", "name": "Boot", "size": "42", "cents": cents}
+            for i, cents in enumerate(prices)
+        ],
+        "offers": {"second_pair_percent": 50},
+        "payments": [{"id": name, "kind": "card", "cents": cents} for name, cents in paid.items()],
+    }))
+    returns("add", "huge.json")
+
+    # A fifth of the pairs are exchanged. Then eight desks take everything back at the same time.
+    exchanged = range(0, pair_count, 5)
+    returns("settle", "huge", *[f"T{i}=43" for i in exchanged])
+    tags = [f"T{i}.1" if i in exchanged else f"T{i}" for i in range(pair_count)]
+    desks = [
+        subprocess.Popen([os.environ["PROGRAM"], "settle", "huge", *tags[i::8]], stdout=subprocess.DEVNULL)
+        for i in range(8)
+    ]
+    assert [desk.wait() for desk in desks] == [0] * 8
+    assert refunded("huge") == paid
+    assert returns("show", "huge").count("sent, reference") == 8 * payment_count
+    assert returns("resume") == ""
+
+
+test_the_example()
+test_a_huge_order()
