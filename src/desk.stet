@@ -26,6 +26,10 @@ pub fn Desk.settle(self, id: Id, scanned: [Scan]) -> Account {
 
   claim never uses network except [Desk.ask_warehouse, Desk.send_payouts]
 
+  // The account hears only what the servers said.
+  claim before Account.settle(_, heard) { last Desk.ask_warehouse returned said and said == heard }
+  claim never uses Account.confirm except [Desk.send_payouts]
+
   _lock = @store.lock(id)
   var account = @store.load(id)
   for scan in scanned {
