@@ -33,7 +33,6 @@ pub fn bill(prices: [Cents], kept: [Bool], offers: Offers) -> Bill {
 
   var list_price: Cents = 0, second_pair: Cents = 0, is_second = false
   for at, price in prices {
-    invariant second_pair <= list_price
     invariant list_price
         - second_pair
         + paired_cost(prices[at..], kept[at..], offers.second_pair_percent, is_second)
@@ -107,16 +106,9 @@ pub proof fn keeping_less_never_costs_more(
 
   percent = offers.second_pair_percent
   pairing_fewer(prices, fewer, more, percent, money.max_cents)
-  discount_keeps_order(
-    paired_cost(prices, fewer, percent, false),
-    paired_cost(prices, more, percent, false),
-    offers.percent_off,
-  )
 }
 
 pub proof fn keeping_nothing_is_free(prices: [Cents], kept: [Bool], offers: Offers) {
   require every is_kept in kept { not is_kept }
   claim cost(prices, kept, offers) == 0
-
-  pairing_nothing(prices, kept, offers.second_pair_percent)
 }

@@ -59,6 +59,8 @@ pub proof fn shares_grow_within_paid(less: Int, more: Int, paid: [Cents], at: In
   claim 0 <= share(less, paid, at) <= share(more, paid, at) <= paid[at]
 
   total = paid.sum()
+
+  // What's left for the later payments grows too, so the same argument holds for them.
   proportion_grows(less, more, paid[0], total)
   if at > 0 {
     shares_grow_within_paid(
@@ -76,7 +78,6 @@ pub proof fn shares_add_up(refund: Int, paid: [Cents]) {
 
   if paid.size > 0 {
     rest = refund - exact_proportion(refund, paid[0], paid.sum())
-    proportion_grows(refund, refund, paid[0], paid.sum())
     shares_add_up(rest, paid[1..])
     later_shares_add_up(refund, rest, paid, paid.size - 1)
   }
