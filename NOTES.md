@@ -15,6 +15,9 @@ The spec is a short brief, so each of these was decided here.
    to what each paid.
 5. **What if a card is closed, or a voucher has expired?** The refund stays owed to it, and is tried
    again. It's never moved to another payment, which could then get back more than it paid.
+6. **Should the desk be able to cancel an exchange that the warehouse never answers?** It can't, since
+   the size may have been reserved. The pair waits until the warehouse says reserved or sold out.
+7. **Are there tax, shipping or a deadline for returns?** No. A price includes any tax.
 
 ## Rules that must always hold
 1. A pair that I return gets me one exchange or one refund, never both, and never two.
@@ -24,3 +27,18 @@ The spec is a short brief, so each of these was decided here.
 5. Whatever crashes or times out, a refund is neither lost nor paid twice.
 6. I get a refund in place of my exchange only if the warehouse has said that the size is gone.
 7. My statement adds up, and calls a refund sent only if the payment server has confirmed it.
+
+## Other rules
+- One bad scan refuses the whole command. A scan that repeats an earlier one is noted and skipped, and
+  one that asks for something else for the same pair is refused.
+- An exchange is for the same SKU, at no charge. Any size may be asked for, even the same one.
+- A pair that's waiting for the warehouse is priced and listed as kept, and holds up no other return.
+- A return can refund 0.00, if the offers that it unwinds are worth as much as the pair.
+- Each payment gets at most one refund for each settlement, and none of 0.00.
+- `settle` also retries its order's unconfirmed calls. Each run tries a call up to three times, for
+  five seconds each. Another desk that wants the same order waits its turn.
+- Adding the same order again changes nothing, and a different order with the same id is refused. So
+  is one that lists a spend-and-save offer without reaching its minimum, or that has an unknown field.
+- Ids and tags are ASCII letters, digits, - and _, and their case matters.
+- An order's amounts may add up to 2^53 - 1 cents, the most that every JSON reader carries exactly.
+- A damaged order is reported and never overwritten, and `resume` goes on to the other orders.
