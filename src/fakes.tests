@@ -1,18 +1,36 @@
 // The servers as they behave on a good day. They check the rules at every call.
 import server/scenarios { FakeResponse, PeerRequest, Peers }
 
-// What each of the sample order's payments paid.
-const paid: Map<Text, Int> = Map.of_pairs([("visa-4242", 13_500), ("gift-77", 4_500)])
+// What each payment paid for each of the sample orders.
+const paid: Map<(Text, Text), Int> = Map.of_pairs([
+  (("1001", "visa-4242"), 13_500),
+  (("1001", "gift-77"), 4_500),
+  (("1002", "gift-77"), 2_400),
+  (("1002", "visa-4242"), 7_200),
+  (("1002", "amex-9"), 4_800),
+])
+
+// The SKU of each pair, by its order and its tag.
+const sold: Map<(Text, Text), Text> = Map.of_pairs([
+  (("1001", "A"), "TRAIL"),
+  (("1001", "B"), "LOAFER"),
+  (("1001", "C"), "SANDAL"),
+  (("1002", "A"), "LOAFER"),
+  (("1002", "B"), "TRAIL"),
+  (("1002", "C"), "CLOG"),
+])
 
 data Answered { request: Text, reply: Text }
+pub data Refunded { order: Text, payment: Text, cents: Int }
+pub data Reserved { order: Text, tag: Text, size: Text }  // The tag is the replacement's.
 
 pub shared data Servers {
   calls: Int = 0,
   answered: Map<Text, Answered> = Map(),  // by server and idempotency key
-  refunds: List<(Text, Int)> = [],
+  refunds: List<Refunded> = [],
   declined: Set<Text> = Set(),
   stock: List<Text> = ["TRAIL 43", "TRAIL 44", "LOAFER 42"],  // one for each pair
-  reserved: List<Text> = [],                                  // the tags of the replacements
+  reserved: List<Reserved> = [],
 }
 
 pub Servers is Peers {
@@ -41,35 +59,45 @@ pub Servers is Peers {
 }
 
 fn Servers.refund(edit self, request: PeerRequest) -> FakeResponse {
+  order = request.text_at("order")
   payment = request.text_at("payment")
   if @declined.has(payment) { return FakeResponse { status: 402 } }
 
   cents = request.int_at("cents")
-  @refunds.push((payment, cents))
-  expect cents > 0 and @refunded_to(payment) <= paid[payment]
+  @refunds.push(Refunded { order, payment, cents })
+  expect cents > 0 and @refunded_to(order, payment) <= paid[(order, payment)]
   FakeResponse { body: "\{\"status\": \"refunded\", \"reference\": \"re_{@refunds.size}\"}" }
 }
 
 fn Servers.reserve(edit self, request: PeerRequest) -> FakeResponse {
+  order = request.text_at("order")
   tag = request.text_at("tag")
-  expect not @reserved.has(tag)  // No pair is exchanged twice.
+  sku = request.text_at("sku")
+  size = request.text_at("size")
+  expect sku == sold[(order, copy tag.cut('.').0)]
 
-  shelf = @stock.find("{request.text_at("sku")} {request.text_at("size")}")
-    else return FakeResponse { body: `{"status": "sold_out"}` }
+  // No pair is exchanged twice.
+  expect not @reserved.any(earlier => earlier.order == order and earlier.tag == tag)
+
+  shelf = @stock.find("{sku} {size}") else return FakeResponse { body: `{"status": "sold_out"}` }
   _ = @stock.remove(shelf)
-  @reserved.push(tag)
+  @reserved.push(Reserved { order, tag, size })
   FakeResponse { body: "\{\"status\": \"reserved\", \"reference\": \"R-{@reserved.size}\"}" }
 }
 
-fn Servers.refunded_to(self, payment: Str) -> Int {
-  @refunds.filter(((to, _)) => to == payment).sum(((_, cents)) => cents)
+fn Servers.refunded_to(self, order: Str, payment: Str) -> Int {
+  @refunds.filter(made => made.order == order and made.payment == payment).sum(made => made.cents)
 }
 
-// Returns what the card and the voucher have got back.
-pub fn Servers.refunded(self) -> List<Int> { paid.map((payment, _) => @refunded_to(payment)) }
+// Returns what each of an order's payments has got back for it.
+pub fn Servers.refunded(self, order: Str = "1001") -> List<Int> {
+  paid.keys().filter(((id, _)) => id == order).map(((_, payment)) => @refunded_to(order, payment))
+}
 
 pub fn Servers.decline(edit self, payment: Str) { @declined.add(payment) }
 
 pub fn Servers.restock(edit self, shoes: Str) { @stock.push(shoes) }
 
-pub fn Servers.replacements(self) -> Text { @reserved.sorted().join(" ") }
+pub fn Servers.replacements(self, order: Str = "1001") -> Text {
+  @reserved.filter(made => made.order == order).map(made => made.tag).sorted().join(" ")
+}

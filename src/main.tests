@@ -37,6 +37,15 @@ fn with_desk(story: fn()) {
   })
 }
 
+// Runs a story at a desk that has both sample orders on file.
+fn with_two_orders(story: fn()) {
+  with_desk(() => {
+    write_file("other_order.json", samples.other_order_json)
+    expect run_command("add other_order.json").exit_code == 0
+    story()
+  })
+}
+
 fn failure(exit_code: u8, message: Str) -> CommandResult {
   CommandResult { exit_code, stderr: "returns: {message}\n" }
 }
@@ -222,7 +231,8 @@ test "each payment gets one refund for all the pairs of a visit" {
   with_desk(() => {
     expect run_command("settle 1001 A=43 B=45 C").exit_code == 0
     expect Peers.replacements() == "A.1"
-    expect Peers.refunds == [("visa-4242", 6_000), ("gift-77", 2_000)]
+    expect Peers.refunds.map(made => (made.payment, made.cents))
+      == [("visa-4242", 6_000), ("gift-77", 2_000)]
   })
 }
 
@@ -306,13 +316,20 @@ test "resume doesn't take a missing folder for an empty one" {
 // ## Crashes, lost replies and other desks
 
 // Checks that the order is finished, and that its statement tells what the servers really did.
-fn expect_statement_to_be_true() {
-  shown = run_command("show 1001").stdout
+fn expect_statement_to_be_true(order: Str = "1001") {
+  shown = run_command("show {order}").stdout
   expect not shown.contains("not confirmed") and not shown.contains("Not settled")
-  expect shown.count("reservation R-") == Peers.reserved.size
-  expect shown.count("sent, reference") == Peers.refunds.size
-  for at, (_, cents) in Peers.refunds {
-    expect shown.contains("{money.format(cents)}  sent, reference re_{at + 1}\n")
+  expect shown.count("reservation R-") == Peers.reserved.count(made => made.order == order)
+  for at, made in Peers.reserved {
+    if made.order != order { continue }
+    expect shown.contains("for size {made.size}: tag {made.tag}, reservation R-{at + 1}\n")
+  }
+
+  expect shown.count("sent, reference") == Peers.refunds.count(made => made.order == order)
+  for at, made in Peers.refunds {
+    if made.order != order { continue }
+    ending = " {money.format(made.cents)}  sent, reference re_{at + 1}"
+    expect shown.lines().any(line => line.contains(" {made.payment} ") and line.ends_with(ending))
   }
 }
 
@@ -404,5 +421,39 @@ test "several desks can work on one order at once, while the servers are flaky" 
     expect run_command("resume").exit_code == 0
     expect Peers.replacements() == "A.1" and Peers.refunded() == [6_000, 2_000]
     expect_statement_to_be_true()
+  })
+}
+
+// ## Two orders that share their tags and payments
+
+test "whatever fails, two orders with the same tags and payments are each settled once" {
+  with_two_orders(() => {
+    for peer in ["warehouse", "payments"] { set_peer(peer, :down) }
+    expect run_command("settle 1001 A=43 B").exit_code == 3
+    expect run_command("settle 1002 A=42 B").exit_code == 3
+    for peer in ["warehouse", "payments"] { set_peer(peer, :ok) }
+
+    _ = simulate(() => run_command("resume"))
+    expect run_command("resume").exit_code == 0
+    expect Peers.replacements("1001") == "A.1" and Peers.refunded("1001") == [3_750, 1_250]
+    expect Peers.replacements("1002") == "A.1" and Peers.refunded("1002") == [1_350, 4_050, 2_700]
+    for order in ["1001", "1002"] { expect_statement_to_be_true(order) }
+  })
+}
+
+test "of two customers who want the last pair at once, one gets it and the other is refunded" {
+  with_two_orders(() => {
+    commands =
+      each(["settle 1001 A=43", "settle 1002 B=43"], ["settle 1002 B=43", "settle 1001 A=43"])
+    runs = simulate(only: [], () => tasks.map(commands, command => run_command(command)))
+    expect runs.all(run => run.exit_code == 0) and Peers.reserved.size == 1
+
+    if Peers.replacements("1001") == "A.1" {
+      expect Peers.refunded("1001") == [0, 0] and Peers.refunded("1002") == [1_350, 4_050, 2_700]
+    } else {
+      expect Peers.refunded("1001") == [5_250, 1_750] and Peers.refunded("1002") == [0, 0, 0]
+    }
+
+    for order in ["1001", "1002"] { expect_statement_to_be_true(order) }
   })
 }

@@ -8,6 +8,10 @@ import ./scans { Scan }
 
 pub const order_json: Str = embed "../examples/order.json"
 
+// Another customer's order, with the same tags and two of the same payments, in other positions.
+// Its pairs list at 160.00, and it has 10% off.
+pub const other_order_json: Str = embed "../examples/other_order.json"
+
 pub fn sale() -> orders.Sale { json.decode_strict<orders.Sale>(order_json) }
 
 pub fn account() -> Account { Account.open(orders.Order.of(sale())) }
