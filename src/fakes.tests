@@ -29,6 +29,7 @@ pub shared data Servers {
   answered: Map<Text, Answered> = Map(),  // by server and idempotency key
   refunds: List<Refunded> = [],
   declined: Set<Text> = Set(),
+  uncounted: Set<Text> = Set(),  // the SKUs that the warehouse can't answer for
   stock: List<Text> = ["TRAIL 43", "TRAIL 44", "LOAFER 42"],  // one for each pair
   reserved: List<Reserved> = [],
 }
@@ -79,6 +80,8 @@ fn Servers.reserve(edit self, request: PeerRequest) -> FakeResponse {
   // No pair is exchanged twice.
   expect not @reserved.any(earlier => earlier.order == order and earlier.tag == tag)
 
+  if @uncounted.has(sku) { return FakeResponse { status: 503 } }
+
   shelf = @stock.find("{sku} {size}") else return FakeResponse { body: `{"status": "sold_out"}` }
   _ = @stock.remove(shelf)
   @reserved.push(Reserved { order, tag, size })
@@ -95,6 +98,14 @@ pub fn Servers.refunded(self, order: Str = "1001") -> List<Int> {
 }
 
 pub fn Servers.decline(edit self, payment: Str) { @declined.add(payment) }
+
+pub fn Servers.lose_count_of(edit self, sku: Str) { @uncounted.add(sku) }
+
+// From now on, no payment is declined and every SKU has an answer.
+pub fn Servers.recover(edit self) {
+  @declined.clear()
+  @uncounted.clear()
+}
 
 pub fn Servers.restock(edit self, shoes: Str) { @stock.push(shoes) }
 

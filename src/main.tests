@@ -181,12 +181,17 @@ test "a refund that isn't confirmed stays owed" {
   })
 }
 
-test "a voucher that's declined holds up no other refund, and its share goes nowhere else" {
+test "a payment that's declined holds up no other refund, and its share goes nowhere else" {
   with_desk(() => {
-    Peers.decline("gift-77")
+    declined = each("visa-4242", "gift-77")
+    Peers.decline(declined)
     expect run_command("settle 1001 A").exit_code == 3
     expect run_command("settle 1001 B C").exit_code == 3
-    expect Peers.refunded() == [13_500, 0]
+    expect Peers.refunded() == if declined == "gift-77" { [13_500, 0] } else { [0, 4_500] }
+
+    Peers.recover()
+    expect run_command("resume").exit_code == 0
+    expect Peers.refunded() == [13_500, 4_500]
   })
 }
 
@@ -273,6 +278,18 @@ test "a warehouse that gives no answer never causes a refund" {
   })
 }
 
+test "an exchange that's unanswered holds up no other exchange" {
+  with_desk(() => {
+    Peers.lose_count_of("TRAIL")
+    expect run_command("settle 1001 A=43 B=42 C=45").exit_code == 3
+    expect Peers.replacements() == "B.1" and Peers.refunded() == [3_000, 1_000]  // C is sold out.
+
+    Peers.recover()
+    expect run_command("resume").exit_code == 0
+    expect Peers.replacements() == "A.1 B.1" and Peers.refunded() == [3_000, 1_000]
+  })
+}
+
 // ## Resuming
 
 test "resume finishes what the servers didn't answer, and then has nothing to do" {
@@ -303,6 +320,39 @@ test "resume goes on past a damaged order and stray files" {
     expect run.exit_code == 2 and run.stderr.lines().size == 1
     expect run.stderr.contains("the file of order 0999 is damaged")
     expect Peers.refunded() == [3_750, 1_250]
+  })
+}
+
+test "an order that stays unfinished holds up no later customer's refund" {
+  with_two_orders(() => {
+    Peers.lose_count_of("TRAIL")
+    for payment in ["visa-4242", "gift-77", "amex-9"] { Peers.decline(payment) }
+    expect run_command("settle 1001 A=43 B").exit_code == 3
+    expect run_command("settle 1002 B").exit_code == 3
+
+    // A card is closed, so neither order can be finished.
+    Peers.recover()
+    Peers.lose_count_of("TRAIL")
+    Peers.decline("visa-4242")
+    expect run_command("resume").exit_code == 3
+    expect Peers.refunded("1001") == [0, 1_250] and Peers.refunded("1002") == [1_350, 0, 2_700]
+
+    // Now only the first order is stuck, and finishing the second doesn't hide that.
+    Peers.recover()
+    Peers.lose_count_of("TRAIL")
+    run = run_command("resume")
+    expect run.exit_code == 3 and not run.stderr.contains("order 1002")
+    expect run.stdout == run_command("show 1001").stdout + run_command("show 1002").stdout
+    expect Peers.refunded("1002") == [1_350, 4_050, 2_700]
+  })
+}
+
+test "a damaged order sets the exit code of resume, whether an unfinished one is before or after" {
+  with_desk(() => {
+    Peers.decline("gift-77")
+    expect run_command("settle 1001 B").exit_code == 3
+    write_file("data/{each("0999", "1002")}/account.json", "?")
+    expect run_command("resume").exit_code == 2
   })
 }
 
