@@ -1,8 +1,8 @@
 // These tests run the real main on a simulated machine, against the fake servers in fakes.tests.
 import tasks
 import server/scenarios {
-  Behavior, CommandResult, Peers, check_all_or_nothing, check_concurrent, peer_address, set_peer,
-  set_peer_behavior, read_file, run_command, write_file,
+  Behavior, CommandResult, Peers, check_all_or_nothing, check_concurrent, main_host, peer_address,
+  set_peer, set_peer_behavior, read_file, run_command, write_file,
 }
 import ./fakes
 import ./samples
@@ -320,6 +320,19 @@ test "resume goes on past a damaged order and stray files" {
     expect run.exit_code == 2 and run.stderr.lines().size == 1
     expect run.stderr.contains("the file of order 0999 is damaged")
     expect Peers.refunded() == [3_750, 1_250]
+  })
+}
+
+test "resume goes on past an order whose folder it may not read" {
+  with_two_orders(() => {
+    Peers.decline("amex-9")
+    expect run_command("settle 1002 B").exit_code == 3
+    Peers.recover()
+    main_host().edit_disk(disk => disk.denied.push(account_file))
+
+    run = run_command("resume")
+    expect Peers.refunded("1002") == [1_350, 4_050, 2_700]
+    expect run.exit_code == 2 and run.stderr.starts_with("returns: order 1001 wasn't resumed")
   })
 }
 

@@ -43,10 +43,11 @@ pub fn Store.add(self, take order: Order) {
   @save(account)
 }
 
-// Leaves out stray files, and any folder that an interrupted `add` left empty.
+// Leaves out stray files, and any folder that an interrupted `add` left empty. An order that
+// can't be looked at is listed, so that loading it reports the fault and the others aren't held up.
 pub fn Store.order_ids(self) -> List<Id> {
   ids = io.list_names(@folder).filter_map(name => Id.of(name))
-  ids.filter(id => io.exists(@file(id)))
+  ids.filter(id => io.exists(@file(id)) catch _ { true })
 }
 
 // Keeps other runs from changing this order, until the result is dropped.
