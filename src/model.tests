@@ -2,6 +2,7 @@
 // them.
 import ./accounts { Account }
 import ./histories { Answer, Wish }
+import ./money
 import ./orders { Order, Pair, Payment, Sale }
 import ./pricing { Offers, Percent, SpendAndSave }
 import ./scans { Scan, Tag }
@@ -12,6 +13,14 @@ type Position = Int where 0 <= it <= 4
 type Generation = Int where 0 <= it <= 2
 type Stock = in_stock | gone | no_answer
 type Step = hand_back(Position, Generation, wants_exchange: Bool) | settle(Stock)
+
+fn Stock.answer(self, reference: Str) -> Answer? {
+  match self {
+    :in_stock => :reserved(reference)
+    :gone => :sold_out
+    :no_answer => none
+  }
+}
 
 data Shop {
   prices: [u16; 5],
@@ -51,16 +60,24 @@ fn Shop.price_without(self, refunded: Set<Int>) -> Int {
   min(spent, max(spent, @offer().spend) - @offer().save)
 }
 
+// All that the card and the voucher should have back.
+fn Shop.due(self, refunded: Set<Int>) -> (Int, Int) {
+  total = @price_without(Set())
+  due = total - @price_without(refunded)
+  to_card = if total == 0 { 0 } else { due * (total * @by_card / 100) / total }
+  (to_card, due - to_card)
+}
+
 fn Shop.order(self) -> Order {
   total = @price_without(Set())
   card = total * @by_card / 100
   Order.of(Sale {
     id: "1",
-    customer: "",
+    customer: "Ann",
     pairs: List.filled_by(5, at => Pair {
       tag: "{at}",
       sku: "",
-      name: "",
+      name: "Shoe",
       size: "41",
       cents: @prices[at],
     }),
@@ -121,13 +138,7 @@ test "an account agrees with the model after every step" (shop: Shop, steps: Lis
         if is_owned { waiting[position] = wants_exchange }
       }
       :settle(stock) => {
-        answer: Answer? = match stock {
-          :in_stock => :reserved("R")
-          :gone => :sold_out
-          :no_answer => none
-        }
-
-        account.settle(List.filled(5, answer))
+        account.settle(List.filled(5, stock.answer("R")))
         for position, wants_exchange in waiting {
           if not wants_exchange or stock is :gone {
             refunded.add(position)
@@ -140,10 +151,7 @@ test "an account agrees with the model after every step" (shop: Shop, steps: Lis
       }
     }
 
-    total = shop.price_without(Set())
-    due = total - shop.price_without(refunded)
-    to_card = if total == 0 { 0 } else { due * (total * shop.by_card / 100) / total }
-    expect got_back(account, 0) == to_card and got_back(account, 1) == due - to_card
+    expect (got_back(account, 0), got_back(account, 1)) == shop.due(refunded)
     expect_to_add_up(statements.statement(account))
   }
 }
@@ -160,4 +168,174 @@ test "returning every pair, one at a time, gives each payment all of its money" 
   }
 
   expect [got_back(account, 0), got_back(account, 1)] == account.order.paid.map(cents => Int(cents))
+}
+
+// ## Every line of the statement
+
+// One of the order's pairs, as its customer knows it.
+data Shoe {
+  position: Int,
+  sizes: List<Text> = ["41"],  // of the pair that was bought, and then of each replacement
+  wish: Wish? = none,          // if it's waiting at the desk
+}
+
+fn Shoe.tag(self) -> Text {
+  if @sizes.size == 1 { "{@position}" } else { "{@position}.{@sizes.size - 1}" }
+}
+
+fn Shoe.label(self) -> Text { "{@tag()} Shoe, size {@sizes[@sizes.size - 1]}" }
+
+// A statement that's written as things happen, and never worked out afterward. Its lines have no
+// padding, and a bar between their cells.
+data Diary {
+  shop: Shop,
+  shoes: List<Shoe>,  // all but those that were refunded, dearest first
+  past: List<Text>,
+  settlement_count: Int = 0,
+  refunded: Set<Int> = Set(),
+}
+
+fn line_with(label: Str, cents: Int) -> Text { "{label}|{money.format(cents)}" }
+
+fn Diary.new(shop: Shop) -> Diary {
+  shoes = List
+    .filled_by(5, position => Shoe { position })
+    .sorted_by(shoe => -Int(shop.prices[shoe.position]))
+  var diary = Diary { shop, shoes, past: ["Order 1 for Ann", "Bought"] }
+  total = shop.price_without(Set())
+  card = total * shop.by_card / 100
+  diary.past += diary.priced_lines() + [
+    line_with("Paid", total),
+    line_with("by card card", card),
+    line_with("by voucher gift", total - card),
+  ]
+  diary
+}
+
+// Each offer's name, and what it takes off the pairs that are kept.
+fn Diary.savings(self) -> List<(Text, Int)> {
+  kept = @shoes.map(shoe => Int(@shop.prices[shoe.position]))
+  paired = after_percentages(Shop { ..@shop, percent_off: 0 }, kept)
+  spent = after_percentages(@shop, kept)
+  offer = @shop.offer()
+  [
+    ("Second pair {@shop.second_pair}% off", kept.sum() - paired),
+    ("{@shop.percent_off}% off the order", paired - spent),
+    (
+      "Spend {money.format(offer.spend)}, save {money.format(offer.save)}",
+      spent - @shop.price_without(@refunded),
+    ),
+  ]
+}
+
+fn Diary.priced_lines(self) -> List<Text> {
+  var lines = @shoes.map(shoe => line_with(shoe.label(), @shop.prices[shoe.position]))
+  for (offer, cents) in @savings() {
+    if cents > 0 { lines.push(line_with(offer, -cents)) }
+  }
+
+  lines
+}
+
+fn Diary.due(self) -> (Int, Int) { @shop.due(@refunded) }
+
+// Only the card's refunds get confirmed.
+fn Diary.settle(edit self, answer: Answer?) {
+  before = copy self
+  var lines = List<Text>()
+  for edit shoe in @shoes {
+    label = shoe.label()
+    priced = line_with(label, @shop.prices[shoe.position])
+    match (shoe.wish, answer) {
+      (some(:refund), _) => {
+        lines.push("{priced}|returned")
+        @refunded.add(shoe.position)
+      }
+      (some(:exchange(size)), some(:sold_out)) => {
+        lines.push("{priced}|returned, as size {size} is sold out")
+        @refunded.add(shoe.position)
+      }
+      (some(:exchange(size)), some(:reserved(reference))) => {
+        shoe.sizes.push(size)
+        lines.push("{label}|exchanged for size {size}: tag {shoe.tag()}, reservation {reference}")
+        shoe.wish = none
+      }
+      else => {}
+    }
+  }
+
+  if lines.is_empty() { return }
+  @shoes = @shoes.filter(shoe => not @refunded.has(shoe.position))
+  for at, (offer, cents) in @savings() {
+    lost = before.savings()[at].1 - cents
+    if lost != 0 { lines.push(line_with("Offer unwound: {offer}", -lost)) }
+  }
+
+  @settlement_count += 1
+  card = @due().0 - before.due().0
+  gift = @due().1 - before.due().1
+  lines.push(line_with("Refund", card + gift))
+  if card > 0 {
+    lines.push(line_with("to card card", card) + "|sent, reference re_{@settlement_count}")
+  }
+
+  if gift > 0 {
+    lines.push(line_with("to voucher gift", gift) + "|owed, not confirmed yet")
+  }
+
+  @past.push("Settlement {@settlement_count}")
+  @past += lines
+}
+
+fn Diary.lines(self) -> List<Text> {
+  var lines = copy @past
+  if @shoes.any(shoe => shoe.wish is not none) { lines.push("Not settled yet") }
+  for shoe in @shoes {
+    match shoe.wish else continue {
+      :refund => lines.push("{shoe.label()}|to be refunded")
+      :exchange(size) =>
+        lines.push("{shoe.label()}|waiting to hear whether size {size} is in stock")
+    }
+  }
+
+  if @settlement_count == 0 { return lines }
+  lines.push("Kept")
+  lines += @priced_lines()
+  lines.push(line_with("Price of what you keep", @shop.price_without(@refunded)))
+  lines.push(line_with("Refunds in all", @due().0 + @due().1))
+  lines
+}
+
+fn unpadded(statement: Str) -> List<Text> {
+  statement.lines().filter(line => not line.is_blank()).map(line => {
+    line.split_text("  ").map(cell => cell.trim()).filter(cell => not cell.is_empty()).join("|")
+  })
+}
+
+// A customer hands back the pair that they have now, so that long chains of exchanges are common.
+data Visit { position: Position, wants_exchange: Bool, stock: Stock? }
+
+test "every line of a statement tells what happened" (shop: Shop, visits: List<Visit>) {
+  var account = Account.open(shop.order()), diary = Diary.new(shop)
+  for number, visit in visits {
+    if diary.shoes.is_empty() { break }
+    edit shoe = diary.shoes[visit.position % diary.shoes.size]
+    if shoe.wish is none {
+      wish: Wish = if visit.wants_exchange { :exchange("{50 + number}") } else { :refund }
+      tag = Tag { original: "{shoe.position}", generation: shoe.sizes.size - 1 }
+      expect account.take_back(Scan { tag, wish })
+      shoe.wish = wish
+    }
+
+    if visit.stock is some(stock) {
+      answer = stock.answer("R-{number}")
+      account.settle(List.filled(5, answer))
+      diary.settle(answer)
+      for payout in account.unconfirmed_payouts() {
+        if payout.payment.kind is :card { account.confirm(payout, "re_{account.settlements.size}") }
+      }
+    }
+
+    expect unpadded(statements.statement(account)) == diary.lines()
+  }
 }

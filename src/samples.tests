@@ -16,6 +16,10 @@ pub fn sale() -> orders.Sale { json.decode_strict<orders.Sale>(order_json) }
 
 pub fn account() -> Account { Account.open(orders.Order.of(sale())) }
 
+pub fn other_account() -> Account {
+  Account.open(orders.Order.of(json.decode_strict<orders.Sale>(other_order_json)))
+}
+
 pub fn scan_of(text: Str) -> Scan { Scan.read(text) else panic("that's a scan") }
 
 // One visit to the desk, during which the warehouse has the same answer for every exchange.
