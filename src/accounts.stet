@@ -102,10 +102,39 @@ pub fn Account.restore(
 
 pub fn Account.id(self) -> Str { @order.sale.id }
 
+spec fn allows(history: History, scan: Scan) -> Bool {
+  (scan.tag.generation == history.exchanges.size and history.state is :kept)
+    or history.wish(scan.tag.generation) == scan.wish
+}
+
 // Takes a pair back, to be settled later. Returns false if the same scan has been made before, so
 // that a command can be repeated when nobody knows how far it got.
 pub fn Account.take_back(edit self, scan: Scan) -> Bool {
-  claim @settlements == old @settlements
+  // A scan is accepted if the customer got that pair, and hasn't asked for anything else for it.
+  claim succeeds == any pair, bought in @order.sale.pairs {
+    bought.tag == scan.tag.original and allows((old @histories)[pair], scan)
+  }
+
+  // The scanned pair then waits for what was asked, and no other pair changes.
+  claim every pair, bought in @order.sale.pairs {
+    if succeeds and result and bought.tag == scan.tag.original {
+      (old @histories)[pair].state is :kept
+        and @histories[pair].state == :waiting(scan.wish)
+        and @histories[pair].exchanges == (old @histories)[pair].exchanges
+        and @histories[pair].exchanges.size == scan.tag.generation
+    } else {
+      @histories[pair] == (old @histories)[pair]
+    }
+  }
+
+  // It's only skipped if it has been made before.
+  claim every pair, bought in @order.sale.pairs {
+    if succeeds and bought.tag == scan.tag.original {
+      @histories[pair].wish(scan.tag.generation) == scan.wish
+    }
+  }
+
+  claim @settlements == old @settlements and identical(@confirmations, old @confirmations)
 
   pair = @order.sale.pairs.find_where(bought => bought.tag == scan.tag.original)
     else fail Refusal.unknown_tag(scan.tag)
@@ -130,6 +159,18 @@ pub fn Account.settle(edit self, answers: [Answer?]) {
       == ((old @histories)[pair].is_refunded()
         or histories.earns_refund((old @histories)[pair].state, answers[pair]))
   }
+
+  // Each pair gets its own answer, and no other pair's.
+  claim every pair in 0..@histories.size {
+    histories.is_settled_by(
+      (old @histories)[pair],
+      answers[pair],
+      (old @settlements).size,
+      @histories[pair],
+    )
+  }
+
+  claim identical(@confirmations, old @confirmations)
 
   settled = settled_histories(@histories, answers, @settlements.size)
   if settled == @histories { return }
@@ -156,6 +197,10 @@ fn settled_histories(pairs: [History], answers: [Answer?], settlement: Size) -> 
   claim every pair in 0..pairs.size {
     result[pair].is_refunded()
       == (pairs[pair].is_refunded() or histories.earns_refund(pairs[pair].state, answers[pair]))
+  }
+
+  claim every pair in 0..pairs.size {
+    histories.is_settled_by(pairs[pair], answers[pair], settlement, result[pair])
   }
 
   var settled = copy pairs

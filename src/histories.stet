@@ -81,6 +81,8 @@ pub fn History.settle(edit self, answer: Answer?, settlement: Size) {
     @exchanges == old @exchanges
   }
 
+  claim is_settled_by(old self, answer, settlement, self)
+
   :waiting(wish) = @state else return
   if wish is :exchange(size) {
     if (answer else return) is :reserved(reservation) {
@@ -97,4 +99,30 @@ pub fn History.settle(edit self, answer: Answer?, settlement: Size) {
 // gone.
 pub spec fn earns_refund(state: State, answer: Answer?) -> Bool {
   state is :waiting(:refund) or (state is :waiting(:exchange(_)) and answer is some(:sold_out))
+}
+
+// A pair that can be settled gets just one of the two outcomes, and any other is left alone.
+pub spec fn is_settled_by(
+  earlier: History,
+  answer: Answer?,
+  settlement: Int,
+  later: History,
+) -> Bool {
+  if earns_refund(earlier.state, answer) {
+    return later.exchanges == earlier.exchanges
+      and later.state is :refunded(refund)
+      and earlier.state == :waiting(refund.wish)
+      and refund.settlement == settlement
+  }
+
+  if earlier.state is :waiting(:exchange(size)) and answer is some(:reserved(reservation)) {
+    return later.state is :kept
+      and later.exchanges.last() is some(exchange)
+      and later.exchanges == earlier.exchanges + [exchange]
+      and exchange.size == size
+      and exchange.reservation == reservation
+      and exchange.settlement == settlement
+  }
+
+  later == earlier
 }

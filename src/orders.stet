@@ -62,7 +62,17 @@ pub type Order {
   claim @paid == @sale.payments.map(payment => payment.cents)
   claim @paid.sum() == pricing.cost(@prices, @prices.map(_ => true), @sale.offers)
 
+  // A tag names one pair, and an id names one payment.
+  claim @sale.pairs.all_distinct(pair => pair.tag)
+  claim @sale.payments.all_distinct(payment => payment.id)
+
 pub fn Order.of(take sale: Sale) -> Order {
+  // Only the order of the pairs changes.
+  claim if succeeds {
+    result.sale == Sale { ..old sale, pairs: result.sale.pairs }
+      and is_permutation(result.sale.pairs, (old sale).pairs)
+  }
+
   if sale.pairs.is_empty() { fail Problem.no_pairs }
   if repeated(sale.pairs.map(pair => pair.tag)) is some(tag) { fail Problem.repeated_tag(tag) }
   if repeated(sale.payments.map(payment => payment.id)) is some(id) {
@@ -86,8 +96,13 @@ pub fn Order.of(take sale: Sale) -> Order {
 }
 
 fn repeated(ids: [Id]) -> Id? {
+  claim if result is none { ids.all_distinct(id => id) }
+
   var seen = Set<Id>()
-  for id in ids {
+  for at, id in ids {
+    invariant ids[..at].all_distinct(earlier => earlier)
+    invariant every earlier in 0..at { seen.has(ids[earlier]) }
+
     if seen.has(id) { return id }
     seen.add(id)
   }
