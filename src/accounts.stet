@@ -3,6 +3,7 @@
 part proofs/accounts
 
 import ./histories { Answer, History }
+import ./keys
 import ./money { Cents }
 import ./orders { Order, Payment, ShoeSize }
 import ./pricing
@@ -222,7 +223,6 @@ fn shares_due(order: Order, pairs: [History]) -> List<Cents> {
 }
 
 // ## Work for the servers
-// A key is made only of things that never change, so that a call has the same one in every run.
 
 // Asks for a pair to be set aside, and labeled with `tag`.
 pub data Reservation { key: Text, order: Text, tag: Tag, sku: Text, size: ShoeSize }
@@ -230,12 +230,33 @@ pub data Reservation { key: Text, order: Text, tag: Tag, sku: Text, size: ShoeSi
 // One payment's part of one settlement.
 pub data Payout { key: Text, order: Text, payment: Payment, cents: Cents }
 
+// The reservation is for this pair's SKU, in the size that was asked for, under the next tag.
+pub spec fn Account.wants(self, pair: Int, wanted: Reservation) -> Bool {
+  0 <= pair < @histories.size
+    and @histories[pair].state == :waiting(:exchange(wanted.size))
+    and wanted.order == @order.sale.id
+    and wanted.sku == @order.sale.pairs[pair].sku
+    and wanted.tag.original == @order.sale.pairs[pair].tag
+    and wanted.tag.generation == @histories[pair].exchanges.size + 1
+    and wanted.key
+      == keys.reservation_key(@order.sale.id, wanted.tag.original, wanted.tag.generation)
+}
+
 // Returns what to ask the warehouse, if this pair is waiting for an exchange.
 pub fn Account.reservation_for(self, pair: Size) -> Reservation? {
+  claim (result is none) == (@histories[pair].state is not :waiting(:exchange(_)))
+  claim if result is some(wanted) { @wants(pair, wanted) }
+
   :waiting(:exchange(size)) = @histories[pair].state else return none
   bought = @order.sale.pairs[pair]
   tag = Tag { original: bought.tag, generation: @histories[pair].generation() + 1 }
-  Reservation { key: "{@id()}:{tag}", order: @id(), tag, sku: bought.sku, size }
+  Reservation {
+    key: keys.of_reservation(@order.sale.id, tag),
+    order: @id(),
+    tag,
+    sku: bought.sku,
+    size,
+  }
 }
 
 pub fn Account.payouts(self, settlement: Size) -> List<Payout> {
@@ -243,7 +264,7 @@ pub fn Account.payouts(self, settlement: Size) -> List<Payout> {
   for at, payment in @order.sale.payments {
     cents = @settlements[settlement].refunds[at]
     if cents == 0 { continue }
-    key = "{@id()}:{settlement + 1}:{payment.id}"
+    key = keys.of_payout(@order.sale.id, settlement, payment.id)
     payouts.push(Payout { key, order: @id(), payment, cents })
   }
 
