@@ -228,7 +228,7 @@ fn shares_due(order: Order, pairs: [History]) -> List<Cents> {
 pub data Reservation { key: Text, order: Text, tag: Tag, sku: Text, size: ShoeSize }
 
 // One payment's part of one settlement.
-pub data Payout { key: Text, order: Text, payment: Payment, cents: Cents }
+pub data Payout { key: Text, order: Text, settlement: Size, payment: Payment, cents: Cents }
 
 // The reservation is for this pair's SKU, in the size that was asked for, under the next tag.
 pub spec fn Account.wants(self, pair: Int, wanted: Reservation) -> Bool {
@@ -259,21 +259,92 @@ pub fn Account.reservation_for(self, pair: Size) -> Reservation? {
   }
 }
 
+// The payout is for just what its settlement allotted to its payment, and has that part's key.
+pub spec fn Account.allots(self, payout: Payout) -> Bool {
+  payout.order == @order.sale.id
+    and payout.key == keys.payout_key(@order.sale.id, payout.settlement, payout.payment.id)
+    and payout.settlement < @settlements.size
+    and payout.cents > 0
+    and any at, payment in @order.sale.payments {
+      payout.payment == payment and payout.cents == @settlements[payout.settlement].refunds[at]
+    }
+}
+
+pub spec fn Account.owes(self, payout: Payout) -> Bool {
+  @allots(payout) and not @confirmations.has(payout.key)
+}
+
+pub spec fn cents_for(payouts: [Payout], payment: Payment) -> Int {
+  payouts.sum(payout => if payout.payment.id == payment.id { payout.cents } else { 0 })
+}
+
 pub fn Account.payouts(self, settlement: Size) -> List<Payout> {
+  require settlement < @settlements.size
+
+  // Each cent that was allotted goes to its own payment, once.
+  claim every at, payment in @order.sale.payments {
+    cents_for(result, payment) == @settlements[settlement].refunds[at]
+  }
+
+  claim every payout: Payout {
+    result.has(payout) == (@allots(payout) and payout.settlement == settlement)
+  }
+
+  claim result.all_distinct(payout => payout.key)
+
   var payouts = List<Payout>()
   for at, payment in @order.sale.payments {
+    invariant every payout in payouts { @allots(payout) and payout.settlement == settlement }
+    invariant every payout in payouts {
+      every later in at..@order.sale.payments.size {
+        payout.payment.id != @order.sale.payments[later].id
+      }
+    }
+
+    invariant payouts.all_distinct(payout => payout.payment.id)
+    invariant every other, paying in @order.sale.payments {
+      cents_for(payouts, paying)
+        == if other < at { @settlements[settlement].refunds[other] } else { 0 }
+    }
+
+    invariant every payout: Payout {
+      if @allots(payout)
+          and payout.settlement == settlement
+          and @order.sale.payments[..at].has(payout.payment) {
+        payouts.has(payout)
+      }
+    }
+
     cents = @settlements[settlement].refunds[at]
     if cents == 0 { continue }
     key = keys.of_payout(@order.sale.id, settlement, payment.id)
-    payouts.push(Payout { key, order: @id(), payment, cents })
+    payouts.push(Payout { key, order: @id(), settlement, payment, cents })
   }
 
   payouts
 }
 
 pub fn Account.unconfirmed_payouts(self) -> List<Payout> {
+  // It has all that's owed and nothing else, and no key comes twice.
+  claim every payout in result { @owes(payout) }
+  claim every payout: Payout {
+    if @owes(payout) { result.has(payout) }
+  }
+
+  claim result.all_distinct(payout => payout.key)
+
   var payouts = List<Payout>()
-  for settlement in 0..@settlements.size { payouts.append(@payouts(settlement)) }
+  for settlement in 0..@settlements.size {
+    invariant every payout in payouts { @allots(payout) and payout.settlement < settlement }
+    invariant every payout: Payout {
+      if @allots(payout) and payout.settlement < settlement { payouts.has(payout) }
+    }
+
+    invariant payouts.all_distinct(payout => payout.key)
+
+    payouts.append(@payouts(settlement))
+  }
+
   payouts.filter(payout => not @confirmations.has(payout.key))
 }
 
@@ -282,10 +353,59 @@ pub fn Account.confirm(edit self, payout: Payout, take reference: Text) {
 }
 
 pub fn Account.is_finished(self) -> Bool {
+  claim result
+    == (not (any payout: Payout { @owes(payout) })
+      and every history in @histories { history.state is not :waiting(_) })
+
   @unconfirmed_payouts().is_empty() and not @histories.any(history => history.state is :waiting(_))
 }
 
 // ## What accounts promise
+
+// A server that has seen a key before has seen this very payout.
+pub proof fn a_key_names_one_payout(account: Account, one: Payout, other: Payout) {
+  about account.allots(one), account.allots(other)
+  claim if account.allots(one) and account.allots(other) {
+    (one.key == other.key) == (one == other)
+      and (one == other)
+        == (one.settlement == other.settlement and one.payment.id == other.payment.id)
+  }
+
+  if account.allots(one) and account.allots(other) and one.key == other.key {
+    id = account.order.sale.id
+    keys.different_payouts_have_different_keys(
+      id, one.settlement, one.payment.id, id, other.settlement, other.payment.id,
+    )
+  }
+}
+
+// `made` has whichever of an order's payouts the payment server has carried out, in any runs and in
+// any order. Since it acts once on each key, no card or voucher gets more than it paid. Once it has
+// made them all, each has got just what it was allotted.
+pub proof fn no_payment_is_sent_too_much(account: Account, made: [Payout], at: Size) {
+  require at < account.order.sale.payments.size
+  require every payout in made { account.allots(payout) }
+  require made.all_distinct(payout => payout.key)
+  claim cents_for(made, account.order.sale.payments[at]) <= account.order.sale.payments[at].cents
+  claim if account.is_covered_by(made, at) {
+    cents_for(made, account.order.sale.payments[at]) == refunded_to(account.settlements, at)
+  }
+
+  sent_before(account, made, at, account.settlements.size)
+  prove account.settlements[..account.settlements.size] == account.settlements
+}
+
+pub spec fn Account.is_covered_by(self, made: [Payout], at: Size) -> Bool {
+  require at < @order.sale.payments.size
+
+  every number, settlement in @settlements {
+    settlement.refunds[at] == 0 or has_payout(made, number, @order.sale.payments[at])
+  }
+}
+
+pub spec fn has_payout(payouts: [Payout], settlement: Int, payment: Payment) -> Bool {
+  payouts.any(payout => payout.settlement == settlement and payout.payment.id == payment.id)
+}
 
 // However two customers with the same order split up their returns, each card and voucher gets the
 // same back once the same pairs have been refunded.

@@ -22,3 +22,48 @@ proof fn shares_grow(order: Order, earlier: [History], later: [History]) {
   pricing.keeping_less_never_costs_more(order.prices, more, all, order.sale.offers)
   pricing.keeping_less_never_costs_more(order.prices, fewer, more, order.sale.offers)
 }
+
+// What these payouts give a payment for a range of settlements.
+spec fn cents_from(payouts: [Payout], payment: Payment, from: Int, to: Int) -> Int {
+  payouts.sum(payout => if payout.payment.id == payment.id and from <= payout.settlement < to {
+    payout.cents
+  } else {
+    0
+  })
+}
+
+// Adds up the settlements one at a time.
+proof fn sent_before(account: Account, made: [Payout], at: Size, count: Size) {
+  require at < account.order.sale.payments.size, count <= account.settlements.size
+  require every payout in made { account.allots(payout) }
+  require made.all_distinct(payout => payout.key)
+  claim cents_from(made, account.order.sale.payments[at], 0, count)
+    <= refunded_to(account.settlements[..count], at)
+  claim if account.is_covered_by(made, at) {
+    cents_from(made, account.order.sale.payments[at], 0, count)
+      == refunded_to(account.settlements[..count], at)
+  }
+
+  if count > 0 {
+    payment = account.order.sale.payments[at]
+    sent_before(account, made, at, count - 1)
+    sent_for_one(account, made, at, count - 1)
+    prove cents_from(made, payment, 0, count)
+      == cents_from(made, payment, 0, count - 1) + cents_from(made, payment, count - 1, count)
+  }
+}
+
+// A settlement has just one key for each payment.
+proof fn sent_for_one(account: Account, made: [Payout], at: Size, settlement: Size) {
+  require at < account.order.sale.payments.size, settlement < account.settlements.size
+  require every payout in made { account.allots(payout) }
+  require made.all_distinct(payout => payout.key)
+  claim cents_from(made, account.order.sale.payments[at], settlement, settlement + 1)
+    == if has_payout(made, settlement, account.order.sale.payments[at]) {
+      account.settlements[settlement].refunds[at]
+    } else {
+      0
+    }
+
+  if made.size > 0 { sent_for_one(account, made[..made.size - 1], at, settlement) }
+}
