@@ -41,5 +41,7 @@ The spec is a short brief, so each of these was decided here.
   is one that lists a spend-and-save offer without reaching its minimum, or that has an unknown field.
 - Ids and tags are ASCII letters, digits, - and _, and their case matters.
 - An order's amounts may add up to 2^53 - 1 cents, the most that every JSON reader carries exactly.
-- A damaged order is reported and never overwritten. `resume` goes on past an order that's damaged,
-  can't be read or stays unfinished, and exits with 2 if any was damaged or unreadable.
+- A damaged order is reported and never overwritten. That includes one with a confirmation for a
+  refund that it doesn't have.
+- `resume` goes on past an order that's damaged, can't be read or stays unfinished, and exits with 2
+  if any was damaged or unreadable.

@@ -5,7 +5,7 @@ part proofs/accounts
 import ./histories { Answer, History }
 import ./keys
 import ./money { Cents }
-import ./orders { Order, Payment, ShoeSize }
+import ./orders { Id, Order, Payment, ShoeSize }
 import ./pricing
 import ./scans { Scan, Tag }
 import ./shares
@@ -36,14 +36,28 @@ pub type Account {
     refunded_to(@settlements, payment) <= @order.paid[payment]
   }
 
-  // Nothing that has been settled is ever changed.
-  claim every method {
-    @order == old @order
-      and (old @settlements).is_prefix_of(@settlements)
-      and every pair in 0..@histories.size {
-        histories.follows((old @histories)[pair], @histories[pair])
-      }
+  // Every confirmation is for a settlement that has been made.
+  claim every key, _ in @confirmations { is_payout_key(@order, @settlements.size, key) }
+
+  claim every method { follows(old self, self) }
+
+// Nothing that has been settled or confirmed is ever changed.
+pub spec fn follows(earlier: Account, later: Account) -> Bool {
+  later.order == earlier.order
+    and earlier.settlements.is_prefix_of(later.settlements)
+    and (every pair in 0..later.histories.size {
+      histories.follows(earlier.histories[pair], later.histories[pair])
+    })
+    and every key, reference in earlier.confirmations { later.confirmations.get(key) == reference }
+}
+
+pub spec fn is_payout_key(order: Order, settlement_count: Int, key: Str) -> Bool {
+  any settlement in 0..settlement_count {
+    any payment in order.sale.payments {
+      key == keys.payout_key(order.sale.id, settlement, payment.id)
+    }
   }
+}
 
 pub spec fn refunded_to(settlements: [Settlement], payment: Int) -> Int {
   settlements.sum(settlement => settlement.refunds.get(payment) else 0)
@@ -87,6 +101,13 @@ pub fn Account.restore(
   take settlements: List<Settlement>,
   take confirmations: Map<Text, Text>,
 ) -> Account? {
+  claim if result is some(account) {
+    account.order == old order
+      and account.histories == old pairs
+      and account.settlements == old settlements
+      and identical(account.confirmations, old confirmations)
+  }
+
   if pairs.size != order.prices.size { return none }
   if not pairs.all(history => history.is_within(settlements.size)) { return none }
   if not settlements.all(settlement => settlement.refunds.size == order.paid.size) { return none }
@@ -98,7 +119,11 @@ pub fn Account.restore(
     }
   }
 
-  Account { order, histories: pairs, settlements, confirmations }
+  account = Account { order, histories: pairs, settlements, confirmations: Map() }
+  payout_keys = Set.of(account.unconfirmed_payouts().map(payout => payout.key))
+  if not confirmations.all((key, _) => payout_keys.has(key)) { return none }
+
+  Account { ..account, confirmations }
 }
 
 pub fn Account.id(self) -> Str { @order.sale.id }
@@ -349,6 +374,14 @@ pub fn Account.unconfirmed_payouts(self) -> List<Payout> {
 }
 
 pub fn Account.confirm(edit self, payout: Payout, take reference: Text) {
+  proved require @owes(payout)
+  claim @confirmations.get(payout.key) == old reference
+  claim every key: Text {
+    key == payout.key or @confirmations.get(key) == (old @confirmations).get(key)
+  }
+
+  claim @histories == old @histories and @settlements == old @settlements
+
   @confirmations[payout.key] = reference
 }
 
@@ -361,6 +394,32 @@ pub fn Account.is_finished(self) -> Bool {
 }
 
 // ## What accounts promise
+
+// A payout that an earlier run sent is still the same payout, whatever has been returned since.
+pub proof fn payouts_stand(earlier: Account, later: Account, payout: Payout) {
+  require follows(earlier, later), earlier.allots(payout)
+  claim later.allots(payout)
+  claim if later.owes(payout) { earlier.owes(payout) }
+}
+
+// No payout is taken for sent before it exists, or it would never be paid.
+pub proof fn later_payouts_are_unconfirmed(account: Account, settlement: Size, payment: Id) {
+  require settlement >= account.settlements.size
+  claim every key, _ in account.confirmations {
+    key != keys.payout_key(account.order.sale.id, settlement, payment)
+  }
+
+  id = account.order.sale.id
+  prove every earlier in 0..account.settlements.size {
+    every other in account.order.sale.payments {
+      keys.payout_key(id, earlier, other.id) != keys.payout_key(id, settlement, payment)
+    }
+  } by {
+    if keys.payout_key(id, earlier, other.id) == keys.payout_key(id, settlement, payment) {
+      keys.different_payouts_have_different_keys(id, earlier, other.id, id, settlement, payment)
+    }
+  }
+}
 
 // A server that has seen a key before has seen this very payout.
 pub proof fn a_key_names_one_payout(account: Account, one: Payout, other: Payout) {

@@ -88,3 +88,16 @@ test "an account is restored only if its parts agree" {
   expect Account.restore(account.order, account.histories, damaged, Map()) is none
   expect Account.restore(account.order, [], account.settlements, Map()) is none
 }
+
+test "a confirmation is restored only if its payout exists" {
+  var account = samples.account()
+  visit(edit account, "B")
+  account.confirm(account.payouts(0)[1], "re_1")
+  expect Account.restore(
+    account.order, account.histories, account.settlements, account.confirmations,
+  ) == account
+
+  stray =
+    Map.of_pairs<Text, Text>([(each("1001:2:gift-77", "1002:1:gift-77", "1001:1:amex-9"), "re_1")])
+  expect Account.restore(account.order, account.histories, account.settlements, stray) is none
+}

@@ -75,7 +75,10 @@ fn Desk.send_payouts(self, edit account: Account) {
     last Payments.refund(_, sent) returned reply and sent == confirmed and reply == receipt
   }
 
-  for payout in account.unconfirmed_payouts() {
+  owed = account.unconfirmed_payouts()
+  for at, payout in owed {
+    invariant every later in at..owed.size { account.owes(owed[later]) }
+
     reference = @payments.refund(payout) catch e {
       Log.line(
         "returns: order {payout.order}: the refund to {payout.payment.id} isn't confirmed: {e}"

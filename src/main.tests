@@ -205,6 +205,15 @@ test "nothing is sent for an account whose amounts have been changed" {
   })
 }
 
+test "a stray confirmation is reported, and doesn't swallow a later refund" {
+  with_desk(() => {
+    replace_in_file(account_file, `"confirmations":{}`, `"confirmations":{"1001:1:gift-77":"re_9"}`)
+    expect run_command("settle 1001 B")
+      == failure(2, "the file of order 1001 is damaged: its refunds don't match its returns")
+    expect Peers.calls == 0
+  })
+}
+
 // ## Exchanges
 
 test "a size that's in stock is reserved, and nothing is refunded" {

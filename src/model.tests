@@ -337,5 +337,10 @@ test "every line of a statement tells what happened" (shop: Shop, visits: List<V
     }
 
     expect unpadded(statements.statement(account)) == diary.lines()
+
+    // An account that's sound is never taken for a damaged one.
+    order = Order.of(account.order.sale)
+    expect Account.restore(order, account.histories, account.settlements, account.confirmations)
+      == account
   }
 }
