@@ -267,6 +267,10 @@ pub spec fn Account.wants(self, pair: Int, wanted: Reservation) -> Bool {
       == keys.reservation_key(@order.sale.id, wanted.tag.original, wanted.tag.generation)
 }
 
+pub spec fn Account.awaits(self, wanted: Reservation) -> Bool {
+  any pair in 0..@histories.size { @wants(pair, wanted) }
+}
+
 // Returns what to ask the warehouse, if this pair is waiting for an exchange.
 pub fn Account.reservation_for(self, pair: Size) -> Reservation? {
   claim (result is none) == (@histories[pair].state is not :waiting(:exchange(_)))

@@ -2,7 +2,7 @@
 //
 // Each call is saved before it's made, and has the same idempotency key in every run. So after any
 // failure, the next run can make every unanswered call again.
-import ./accounts { Account }
+import ./accounts { Account, Payout, Reservation }
 import ./histories { Answer }
 import ./orders { Id }
 import ./payments { Payments }
@@ -30,6 +30,39 @@ pub fn Desk.settle(self, id: Id, scanned: [Scan]) -> Account {
   claim before Account.settle(_, heard) { last Desk.ask_warehouse returned said and said == heard }
   claim never uses Account.confirm except [Desk.send_payouts]
 
+  // Each save builds on the one before, and the caller is told only what's been saved.
+  claim before Store.load(_, wanted) { wanted == id and Store.lock(_, id) returned _ }
+  claim before Store.save(_, saving) {
+    last Store.load returned loaded and accounts.follows(loaded, saving)
+  }
+
+  claim if succeeds {
+    last Store.save(_, saved) returned _ and identical(saved, result)
+  }
+
+  // Every scan is recorded, or else none is.
+  claim before Store.save(_, _) {
+    Account.take_back never failed
+      and every scan in scanned { Account.take_back(_, scan) returned _ }
+  }
+
+  // Work is only left unfinished if this run has asked a server for it.
+  claim if succeeds {
+    every payout: Payout {
+      if result.owes(payout) { Payments.refund(_, payout) called }
+    }
+  }
+
+  claim if succeeds {
+    every wanted: Reservation {
+      if result.awaits(wanted) { Warehouse.reserve(_, wanted) called }
+    }
+  }
+
+  claim if succeeds {
+    every history in result.histories { history.state is not :waiting(:refund) }
+  }
+
   _lock = @store.lock(id)
   var account = @store.load(id)
   for scan in scanned {
@@ -56,8 +89,26 @@ fn Desk.ask_warehouse(self, account: Account) -> List<Answer?> {
     }
   }
 
+  // Every waiting exchange is asked for, whatever becomes of the others, and nothing else is.
+  claim before Warehouse.reserve(_, wanted) { account.awaits(wanted) }
+  claim every wanted: Reservation {
+    if account.awaits(wanted) { Warehouse.reserve(_, wanted) called }
+  }
+
+  // No answer is dropped.
+  claim result.size == account.histories.size
+  claim every Warehouse.reserve(_, wanted) returned reply {
+    any pair, answer in result { account.wants(pair, wanted) and answer == reply }
+  }
+
   var answers = List.filled<Answer?>(account.histories.size, none)
   for pair in 0..answers.size {
+    invariant every other: Reservation {
+      every done in 0..pair {
+        if account.wants(done, other) { Warehouse.reserve(_, other) called }
+      }
+    }
+
     wanted = account.reservation_for(pair) else continue
     answers[pair] = @warehouse.reserve(wanted) catch e {
       Log.line(
@@ -75,9 +126,30 @@ fn Desk.send_payouts(self, edit account: Account) {
     last Payments.refund(_, sent) returned reply and sent == confirmed and reply == receipt
   }
 
+  // Every payout that's owed is sent, whatever becomes of the others, and nothing else is.
+  claim before Payments.refund(_, payout) { (old account).owes(payout) }
+  claim every payout: Payout {
+    if (old account).owes(payout) { Payments.refund(_, payout) called }
+  }
+
+  // No confirmation is dropped.
+  claim every Payments.refund(_, sent) returned reply {
+    account.confirmations.get(sent.key) == reply
+  }
+
+  claim accounts.follows(old account, account)
+  claim account.histories == (old account).histories
+    and account.settlements == (old account).settlements
+
   owed = account.unconfirmed_payouts()
   for at, payout in owed {
     invariant every later in at..owed.size { account.owes(owed[later]) }
+    invariant every done in 0..at { Payments.refund(_, owed[done]) called }
+    invariant every Payments.refund(_, sent) returned reply {
+      account.confirmations.get(sent.key) == reply
+    }
+
+    invariant accounts.follows(old account, account)
 
     reference = @payments.refund(payout) catch e {
       Log.line(
