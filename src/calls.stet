@@ -8,6 +8,21 @@ pub fn with_retries(take api: web.Client) -> web.Client {
 
 // A server acts only once on each key, and repeats its answer after that.
 pub fn post_once(api: web.Client, path: Url, key: Str, body: Str) -> web.Response {
+  claim before web.Client.request(client, to, request) {
+    identical(client, api)
+      and to == path
+      and request.method == "POST"
+      and request.headers == [("idempotency-key", key)]
+      and request.body is :json(sent)
+      and sent == body
+  }
+
+  claim if succeeds {
+    last web.Client.request returned response and identical(response, result)
+  }
+
+  claim never uses network except [web.Client.request]
+
   api.request(path, web.Request {
     method: "POST",
     headers: [("idempotency-key", key)],

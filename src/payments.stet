@@ -21,6 +21,21 @@ data Reply is Json { status: Text, reference: Text }
 // Returns the server's reference for the refund. If this fails, the refund may have been made all
 // the same, and calling it again is the way to find out.
 pub fn Payments.refund(self, payout: Payout) -> Text {
+  claim before calls.post_once(_, _, key, body) {
+    key == payout.key and json.spells(body, Request {
+      order: payout.order,
+      payment: payout.payment.id,
+      cents: payout.cents,
+    })
+  }
+
+  claim if succeeds {
+    last calls.post_once returned response
+      and response.parse_json<Reply>() == Reply { status: "refunded", reference: result }
+  }
+
+  claim never uses network except [calls.post_once]
+
   request = Request { order: payout.order, payment: payout.payment.id, cents: payout.cents }
   calls.post_once(@api, "/refunds", payout.key, json.encode(request)).parse_json<Reply>().reference
 }
