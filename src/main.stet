@@ -8,11 +8,30 @@ import system
 import ./accounts
 import ./desk { Desk }
 import ./orders { Id, Order, Sale }
-import ./payments
+import ./payments { Payments }
 import ./scans { Scan }
 import ./statements
 import ./store { Store }
-import ./warehouse
+import ./warehouse { Warehouse }
+
+// Whatever the command, a server is only asked for work that the latest save has as unfinished.
+claim before Payments.refund(_, payout) {
+  last Store.save(_, saved) returned _ and saved.owes(payout)
+}
+
+claim before Warehouse.reserve(_, wanted) {
+  last Store.save(_, saved) returned _ and saved.awaits(wanted)
+}
+
+claim never uses network except [Payments.refund, Warehouse.reserve]
+
+// No command saves an account without what it had before, so no return is forgotten.
+claim before Store.save(_, saving) {
+  (last Store.load returned loaded and accounts.follows(loaded, saving))
+    or Store.load(_, saving.order.sale.id) failed store.Refusal
+}
+
+claim never uses io.save except [Store.save]
 
 // Settles returns and size exchanges.
 type Command =
@@ -54,8 +73,23 @@ fn settle(returns_desk: Desk, id: Id, scanned: [Scan]) -> u8 {
 
 // An order that can't be finished, or even read, holds up no other.
 fn resume(returns_desk: Desk) -> u8 {
+  claim if fails { Store.order_ids failed _ }
+  claim if succeeds {
+    any Store.order_ids returned listed {
+      every id in listed { Store.load(_, id) called }
+    }
+  }
+
+  claim every id: Id {
+    not (any Store.load(_, loaded) returned account { loaded == id and not account.is_finished() })
+      or Desk.settle(_, id, _) called
+  }
+
   var exit_code: u8 = done
-  for id in returns_desk.store.order_ids() {
+  ids = returns_desk.store.order_ids()
+  for at, id in ids {
+    invariant every earlier in 0..at { Store.load(_, ids[earlier]) called }
+
     outcome = {
       if returns_desk.store.load(id).is_finished() { continue }
       settle(returns_desk, id, [])

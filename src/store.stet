@@ -33,6 +33,12 @@ data Saved {
 
 Saved is Json { is_saved = true }
 
+spec fn Saved.has_returns_of(self, account: Account) -> Bool {
+  @histories == account.histories
+    and @settlements == account.settlements
+    and identical(@confirmations, account.confirmations)
+}
+
 // Adding the same order again keeps its returns.
 pub fn Store.add(self, take order: Order) {
   id = copy order.sale.id
@@ -58,6 +64,15 @@ pub fn Store.lock(self, id: Id) -> io.Lock {
 }
 
 pub fn Store.load(self, id: Id) -> Account {
+  claim if succeeds { result.order.sale.id == id }
+  claim if succeeds {
+    any io.read returned text {
+      any found: Saved {
+        json.means_as_saved(json.unmarked(text), found) and found.has_returns_of(result)
+      }
+    }
+  }
+
   contents = io.read(@file(id)) catch io.Error { reason: :missing, .. } {
     fail Refusal.unknown_order(id)
   }
@@ -81,6 +96,17 @@ pub fn Store.load(self, id: Id) -> Account {
 
 // The caller has to hold the order's lock.
 pub fn Store.save(self, account: Account) {
+  claim if succeeds {
+    any io.save(_, contents, _) returned _ {
+      json.spells(contents, Saved {
+        sale: account.order.sale,
+        histories: account.histories,
+        settlements: account.settlements,
+        confirmations: account.confirmations,
+      })
+    }
+  }
+
   saved = Saved {
     sale: account.order.sale,
     histories: account.histories,
