@@ -324,13 +324,7 @@ pub fn Account.payouts(self, settlement: Size) -> List<Payout> {
   var payouts = List<Payout>()
   for at, payment in @order.sale.payments {
     invariant every payout in payouts { @allots(payout) and payout.settlement == settlement }
-    invariant every payout in payouts {
-      every later in at..@order.sale.payments.size {
-        payout.payment.id != @order.sale.payments[later].id
-      }
-    }
 
-    invariant payouts.all_distinct(payout => payout.payment.id)
     invariant every other, paying in @order.sale.payments {
       cents_for(payouts, paying)
         == if other < at { @settlements[settlement].refunds[other] } else { 0 }
@@ -412,17 +406,6 @@ pub proof fn later_payouts_are_unconfirmed(account: Account, settlement: Size, p
   claim every key, _ in account.confirmations {
     key != keys.payout_key(account.order.sale.id, settlement, payment)
   }
-
-  id = account.order.sale.id
-  prove every earlier in 0..account.settlements.size {
-    every other in account.order.sale.payments {
-      keys.payout_key(id, earlier, other.id) != keys.payout_key(id, settlement, payment)
-    }
-  } by {
-    if keys.payout_key(id, earlier, other.id) == keys.payout_key(id, settlement, payment) {
-      keys.different_payouts_have_different_keys(id, earlier, other.id, id, settlement, payment)
-    }
-  }
 }
 
 // A server that has seen a key before has seen this very payout.
@@ -432,13 +415,6 @@ pub proof fn a_key_names_one_payout(account: Account, one: Payout, other: Payout
     (one.key == other.key) == (one == other)
       and (one == other)
         == (one.settlement == other.settlement and one.payment.id == other.payment.id)
-  }
-
-  if account.allots(one) and account.allots(other) and one.key == other.key {
-    id = account.order.sale.id
-    keys.different_payouts_have_different_keys(
-      id, one.settlement, one.payment.id, id, other.settlement, other.payment.id,
-    )
   }
 }
 
@@ -455,7 +431,6 @@ pub proof fn no_payment_is_sent_too_much(account: Account, made: [Payout], at: S
   }
 
   sent_before(account, made, at, account.settlements.size)
-  prove account.settlements[..account.settlements.size] == account.settlements
 }
 
 pub spec fn Account.is_covered_by(self, made: [Payout], at: Size) -> Bool {

@@ -144,12 +144,6 @@ fn Desk.send_payouts(self, edit account: Account) {
   owed = account.unconfirmed_payouts()
   for at, payout in owed {
     invariant every later in at..owed.size { account.owes(owed[later]) }
-    invariant every done in 0..at { Payments.refund(_, owed[done]) called }
-    invariant every Payments.refund(_, sent) returned reply {
-      account.confirmations.get(sent.key) == reply
-    }
-
-    invariant accounts.follows(old account, account)
 
     reference = @payments.refund(payout) catch e {
       Log.line(

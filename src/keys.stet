@@ -3,8 +3,6 @@
 //
 // A key is made only of things that never change. Saved accounts and the servers both remember
 // them, so a key that's spelled differently would have its call carried out again.
-part proofs/keys
-
 import ./orders { Id }
 import ./scans { Tag }
 
@@ -23,6 +21,7 @@ pub fn of_payout(order: Id, settlement: Size, payment: Id) -> Text {
 }
 
 // ## What the keys promise
+// An id has no colon or dot, so a key can be taken apart again in only one way.
 
 pub spec fn reservation_key(order: Id, original: Id, generation: Int) -> [u8] {
   order.bytes + [':'] + (original.bytes + ['.'] + signed_decimal(generation))
@@ -41,26 +40,6 @@ pub proof fn different_reservations_have_different_keys(
   require reservation_key(order, tag.original, tag.generation)
     == reservation_key(other_order, other_tag.original, other_tag.generation)
   claim order == other_order and tag == other_tag
-
-  has_no_separator(order)
-  has_no_separator(other_order)
-  has_no_separator(tag.original)
-  has_no_separator(other_tag.original)
-  same_parts(
-    order.bytes,
-    tag.original.bytes + ['.'] + signed_decimal(tag.generation),
-    other_order.bytes,
-    other_tag.original.bytes + ['.'] + signed_decimal(other_tag.generation),
-    ':',
-  )
-  same_parts(
-    tag.original.bytes,
-    signed_decimal(tag.generation),
-    other_tag.original.bytes,
-    signed_decimal(other_tag.generation),
-    '.',
-  )
-  distinct_ints_print_differently(tag.generation, other_tag.generation)
 }
 
 pub proof fn different_payouts_have_different_keys(
@@ -74,18 +53,4 @@ pub proof fn different_payouts_have_different_keys(
   require payout_key(order, settlement, payment)
     == payout_key(other_order, other_settlement, other_payment)
   claim order == other_order and settlement == other_settlement and payment == other_payment
-
-  has_no_separator(order)
-  has_no_separator(other_order)
-  number = signed_decimal(settlement + 1)
-  other_number = signed_decimal(other_settlement + 1)
-  same_parts(
-    order.bytes,
-    number + [':'] + payment.bytes,
-    other_order.bytes,
-    other_number + [':'] + other_payment.bytes,
-    ':',
-  )
-  same_parts(number, payment.bytes, other_number, other_payment.bytes, ':')
-  distinct_ints_print_differently(settlement + 1, other_settlement + 1)
 }

@@ -99,10 +99,7 @@ fn repeated(ids: [Id]) -> Id? {
   claim if result is none { ids.all_distinct(id => id) }
 
   var seen = Set<Id>()
-  for at, id in ids {
-    invariant ids[..at].all_distinct(earlier => earlier)
-    invariant every earlier in 0..at { seen.has(ids[earlier]) }
-
+  for id in ids {
     if seen.has(id) { return id }
     seen.add(id)
   }

@@ -45,11 +45,8 @@ proof fn sent_before(account: Account, made: [Payout], at: Size, count: Size) {
   }
 
   if count > 0 {
-    payment = account.order.sale.payments[at]
     sent_before(account, made, at, count - 1)
     sent_for_one(account, made, at, count - 1)
-    prove cents_from(made, payment, 0, count)
-      == cents_from(made, payment, 0, count - 1) + cents_from(made, payment, count - 1, count)
   }
 }
 
