@@ -101,3 +101,9 @@ test "a confirmation is restored only if its payout exists" {
     Map.of_pairs<Text, Text>([(each("1001:2:gift-77", "1002:1:gift-77", "1001:1:amex-9"), "re_1")])
   expect Account.restore(account.order, account.histories, account.settlements, stray) is none
 }
+
+test "an exchange is restored only with its settlement" {
+  var account = samples.account()
+  visit(edit account, "A=43", :reserved("R-1"))
+  expect Account.restore(account.order, account.histories, [], Map()) is none
+}

@@ -88,6 +88,24 @@ test "an order can be added again, but not replaced" {
   })
 }
 
+test "an order with the same id and other pairs or payments isn't taken for a repeat" {
+  with_desk(() => {
+    before = read_file(account_file)
+    replace_in_file("order.json", each("SANDAL", "visa-4242"), "other")
+    expect run_command("add order.json") == failure(1, "a different order has the id 1001")
+    expect read_file(account_file) == before
+  })
+}
+
+test "nothing is settled from another order's file" {
+  with_desk(() => {
+    write_file("data/1002/account.json", read_file(account_file) else panic("it was added"))
+    expect run_command("settle 1002 B")
+      == failure(2, "the file of order 1002 is damaged: it's for order 1001")
+    expect Peers.calls == 0
+  })
+}
+
 test "a damaged account is reported, and never overwritten" {
   with_desk(() => {
     write_file(account_file, "\{")
@@ -296,6 +314,21 @@ test "an exchange that's unanswered holds up no other exchange" {
     Peers.recover()
     expect run_command("resume").exit_code == 0
     expect Peers.replacements() == "A.1 B.1" and Peers.refunded() == [3_000, 1_000]
+  })
+}
+
+test "a run tries a call three times" {
+  with_desk(() => {
+    Peers.lose_count_of("TRAIL")
+    expect run_command("settle 1001 A=43").exit_code == 3 and Peers.calls == 3
+  })
+}
+
+test "a server has five seconds to answer" {
+  with_desk(() => {
+    delay = each(4.5s, 5.5s)
+    set_peer_behavior(each("warehouse", "payments"), Behavior { delay })
+    expect run_command("settle 1001 A=43 B").exit_code == if delay < 5s { 0 } else { 3 }
   })
 }
 
@@ -527,5 +560,20 @@ test "of two customers who want the last pair at once, one gets it and the other
     }
 
     for order in ["1001", "1002"] { expect_statement_to_be_true(order) }
+  })
+}
+
+test "a desk that's waiting for the warehouse holds up no other order" {
+  with_two_orders(() => {
+    set_peer_behavior("warehouse", Behavior { delay: 4s })
+    start = Clock.now()
+    visits: List<(Duration, Text)> = [(0s, "settle 1001 A=43"), (1s, "settle 1002 B")]
+    ends = tasks.map(visits, ((arrival, command)) => {
+      _ = tasks.sleep(arrival)
+      expect run_command(command).exit_code == 0
+      Clock.now() - start
+    })
+
+    expect ends[1] < 2s and ends[0] >= 4s
   })
 }

@@ -35,6 +35,11 @@ test "amounts that are too large together are refused" {
   expect order_with("13500", "{money.max_cents}") fails Problem.too_large
 }
 
+test "an amount is refused if a JSON reader could round it" {
+  expect order_with("8000", "9007199254740991") fails Problem.too_large
+  expect order_with("8000", "9007199254740992") fails json.Error { path: "pairs[0].cents", .. }
+}
+
 test "a field that's out of range or misspelled is refused" {
   expect order_with("8000", "-1") fails json.Error { path: "pairs[0].cents", .. }
   expect order_with(`"1001"`, `"../1001"`) fails json.Error { path: "id", .. }
