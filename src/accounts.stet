@@ -84,6 +84,11 @@ pub Refusal is Shown {
 }
 
 pub fn Account.open(take order: Order) -> Account {
+  claim result.order == old order and result.settlements.is_empty()
+  claim every history in result.histories {
+    history.state is :kept and history.exchanges.is_empty()
+  }
+
   pairs = order.prices.map(_ => History.new())
   prove pairs.map(history => not history.is_refunded()) == order.prices.map(_ => true)
   prove every payment in 0..order.paid.size { shares.share(0, order.paid, payment) == 0 } by {
@@ -127,6 +132,12 @@ pub fn Account.restore(
 }
 
 pub fn Account.id(self) -> Str { @order.sale.id }
+
+pub spec fn Account.has_taken_back(self, scan: Scan) -> Bool {
+  any pair, bought in @order.sale.pairs {
+    bought.tag == scan.tag.original and @histories[pair].wish(scan.tag.generation) == scan.wish
+  }
+}
 
 spec fn allows(history: History, scan: Scan) -> Bool {
   (scan.tag.generation == history.exchanges.size and history.state is :kept)

@@ -40,7 +40,12 @@ pub fn Desk.settle(self, id: Id, scanned: [Scan]) -> Account {
     last Store.save(_, saved) returned _ and identical(saved, result)
   }
 
-  // Every scan is recorded, or else none is.
+  // Every scan is recorded, or else none is, and no other pair is taken back.
+  claim before Account.take_back(_, scan) { scanned.has(scan) }
+  claim if succeeds {
+    every scan in scanned { result.has_taken_back(scan) }
+  }
+
   claim before Store.save(_, _) {
     Account.take_back never failed
       and every scan in scanned { Account.take_back(_, scan) returned _ }
@@ -65,7 +70,9 @@ pub fn Desk.settle(self, id: Id, scanned: [Scan]) -> Account {
 
   _lock = @store.lock(id)
   var account = @store.load(id)
-  for scan in scanned {
+  for at, scan in scanned {
+    invariant every done in 0..at { account.has_taken_back(scanned[done]) }
+
     if not account.take_back(scan) { Log.line("returns: {scan.tag} has already been handed back") }
   }
 

@@ -27,6 +27,10 @@ pub History is Json
 // A returned pair has one outcome, which stands for good. So does its wish, which the warehouse may
 // already have acted on.
 pub spec fn follows(earlier: History, later: History) -> Bool {
+  // These two read the fields, so that a slip in `outcome` or `wish` can't hide a second outcome.
+  if not earlier.exchanges.is_prefix_of(later.exchanges) { return false }
+  if earlier.state is :refunded(_) and later != earlier { return false }
+
   every generation in 0..=earlier.exchanges.size {
     (earlier.outcome(generation) is none
         or later.outcome(generation) == earlier.outcome(generation))

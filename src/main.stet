@@ -5,7 +5,7 @@ import io
 import json
 import settings
 import system
-import ./accounts
+import ./accounts { Account }
 import ./desk { Desk }
 import ./orders { Id, Order, Sale }
 import ./payments { Payments }
@@ -32,6 +32,11 @@ claim before Store.save(_, saving) {
 }
 
 claim never uses io.save except [Store.save]
+
+// Accounts are only changed at the desk, whose claims say when.
+claim never uses Account.take_back except [Desk.settle]
+claim never uses Account.settle except [Desk.settle]
+claim never uses Account.confirm except [Desk.settle]
 
 // Settles returns and size exchanges.
 type Command =
