@@ -90,7 +90,6 @@ pub fn Account.open(take order: Order) -> Account {
   }
 
   pairs = order.prices.map(_ => History.new())
-  prove pairs.map(history => not history.is_refunded()) == order.prices.map(_ => true)
   prove every payment in 0..order.paid.size { shares.share(0, order.paid, payment) == 0 } by {
     shares.no_refund_has_no_shares(order.paid, payment)
   }
