@@ -78,19 +78,52 @@ more.** That includes `sold_out`. Any other reply, or none, leaves the call unco
 
 These are proved of the desk's record of an order, for any prices, offers, payments and returns:
 
+- A scan is accepted if the customer got that pair and hasn't asked for anything else for it, and is
+  refused otherwise. It changes that pair and no other.
 - A returned pair has at most one outcome, an exchange or a refund, and that never changes.
 - No card or voucher is allotted more than it paid.
 - Each is allotted the same, whether the pairs came back together or separately.
 - The refunds add up to what was paid, less the price of what's kept. Keeping fewer pairs never costs
   more, so a return never leaves the customer owing money.
-- A pair that's handed back for an exchange is refunded only if the call to reserve it returned
-  "sold out".
-- The record is saved before a server is asked to act on it, and a refund is marked as sent only
-  after its own call has succeeded.
+- A pair that's handed back for an exchange is refunded only if the reply to its own reservation was
+  read as "sold out".
+- A refund is marked as sent only after the reply to its own call was read as "refunded". That mark
+  stays.
 
-These are only tested: matching a scan to its pair, turning the record into calls and keys, reading
-the replies, saving and locking, and the statement. So it's tests that show that the *servers* act
-once, and that no refund is lost. They use simulated crashes, power cuts, lost replies and rival
-desks, a separate model of the prices, and a real run with 10,000 pairs.
+These are proved of what's sent:
 
-Whenever a saved order is read, its refunds are checked against its returns.
+- A server is only asked for work that has been saved and is unfinished. So a pair that's been
+  refunded is never reserved, and a refund whose confirmation was saved is never sent again.
+- A refund's request has just the cents that one settlement allotted to that payment. A reservation's
+  has the pair's SKU, and the size that was asked for.
+- A refund or a reservation always has the same key. No two refunds share one, and no two
+  reservations, even on different orders.
+- If the payment server acts once on each key, then whichever of an order's refunds it makes, no card
+  or voucher gets back more than it paid. Once it has made them all, each has just what it was allotted.
+- A `settle` that gets to its end has tried every call that its order still needs, even if others
+  failed. `resume` tries every order that it has listed and finds unfinished.
+
+### Where the proofs stop
+
+- They're about one run at a time. A save is proved to keep every outcome and confirmation that the
+  run loaded, and a load to return the ones in the file that it read. That the next run reads what
+  this one saved, despite crashes and other desks, is only tested.
+- They can't cover the servers. One that forgets a key may pay twice.
+- They don't rule out a panic, or say that a sound order is always accepted, loaded and saved.
+- The price in them is a formula in src/pricing.stet. That it's the price described above is tested.
+
+### Only tested
+
+Reading the command line and the order's file, listing the orders, the files' names, locks and syncs,
+the calls' addresses, tokens and retries, the JSON's field names, the exit codes, and the whole
+statement. So it's tests that show that no refund is lost or paid twice when something fails.
+
+They use simulated crashes, power cuts, lost replies and rival desks, with two orders that share
+their tags and payments. A separate model checks the prices and every line of the statement, and a
+real run has 10,000 pairs.
+
+### Checked at run time
+
+Whenever a saved order is read, its payments are checked against its price, each payment's total
+refund against the returns, and each confirmation against the refunds. An edit that keeps all of
+those true, such as moving cents between two settlements or putting back an old copy, isn't noticed.
