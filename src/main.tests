@@ -223,6 +223,21 @@ test "nothing is sent for an account whose amounts have been changed" {
   })
 }
 
+test "cents that were moved from a sent refund to an owed one aren't paid again" {
+  with_desk(() => {
+    expect run_command("settle 1001 B").exit_code == 0
+    Peers.decline("visa-4242")
+    expect run_command("settle 1001 A C").exit_code == 3
+    Peers.recover()
+
+    replace_in_file(account_file, "[3750,", "[750,")
+    replace_in_file(account_file, "[9750,", "[12750,")
+    run = run_command("resume")
+    expect run.exit_code == 2 and run.stderr.contains("its refunds don't match its returns")
+    expect Peers.refunded() == [3_750, 4_500]
+  })
+}
+
 test "a stray confirmation is reported, and doesn't swallow a later refund" {
   with_desk(() => {
     replace_in_file(account_file, `"confirmations":{}`, `"confirmations":{"1001:1:gift-77":"re_9"}`)
