@@ -31,6 +31,16 @@ pub type Account {
       == shares.share(due(@order, @histories), @order.paid, payment)
   }
 
+  // That was so before each settlement too, so a settlement's amounts follow from its returns, and
+  // none can be changed once it has been sent.
+  claim every history in @histories { history.is_within(@settlements.size) }
+  claim every count in 0..@settlements.size {
+    every payment in 0..@order.paid.size {
+      refunded_to(@settlements[..count], payment)
+        == shares.share(due_after(@order, @histories, count), @order.paid, payment)
+    }
+  }
+
   // No card or voucher gets back more than it paid.
   claim every payment in 0..@order.paid.size {
     refunded_to(@settlements, payment) <= @order.paid[payment]
@@ -66,6 +76,12 @@ pub spec fn refunded_to(settlements: [Settlement], payment: Int) -> Int {
 // All that the customer should have back: what they paid, less the price of what they keep.
 pub spec fn due(order: Order, pairs: [History]) -> Int {
   kept = pairs.map(history => not history.is_refunded())
+  order.paid.sum() - pricing.cost(order.prices, kept, order.sale.offers)
+}
+
+// What was due after the first `count` settlements.
+spec fn due_after(order: Order, pairs: [History], count: Size) -> Int {
+  kept = pairs.map(history => history.is_kept_after(count))
   order.paid.sum() - pricing.cost(order.prices, kept, order.sale.offers)
 }
 
@@ -222,8 +238,19 @@ pub fn Account.settle(edit self, answers: [Answer?]) {
     refunds.push(after[payment] - before[payment])
   }
 
+  prove every count in 0..=@settlements.size {
+    due_after(@order, settled, count) == due_after(@order, @histories, count)
+  } by {
+    prove settled.map(history => history.is_kept_after(count))
+      == @histories.map(history => history.is_kept_after(count))
+  }
+
+  prove @histories.map(history => history.is_kept_after(@settlements.size))
+    == @histories.map(history => not history.is_refunded())
+
   @histories = settled
   @settlements.push(Settlement { refunds })
+  prove every count in 0..@settlements.size { @settlements[..count] == (old @settlements)[..count] }
 }
 
 fn settled_histories(pairs: [History], answers: [Answer?], settlement: Size) -> List<History> {

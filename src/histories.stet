@@ -44,6 +44,11 @@ pub fn History.generation(self) -> Size { @exchanges.size }
 
 pub fn History.is_refunded(self) -> Bool { @state is :refunded(_) }
 
+// Says whether the pair was still paid for after the order's first `count` settlements.
+pub fn History.is_kept_after(self, count: Size) -> Bool {
+  not (@state is :refunded(refund) and refund.settlement < count)
+}
+
 // Returns none unless that generation has been returned and settled.
 pub fn History.outcome(self, generation: Size) -> Outcome? {
   if @exchanges.get(generation) is some(exchange) { return :exchanged(exchange) }

@@ -130,9 +130,7 @@ fn kept(account: Account) -> List<Row> {
 
 // Prices what was left after the first `count` settlements.
 fn bill_after(account: Account, count: Size) -> Bill {
-  is_kept = account.histories.map(
-    history => not (history.state is :refunded(refund) and refund.settlement < count)
-  )
+  is_kept = account.histories.map(history => history.is_kept_after(count))
   pricing.bill(account.order.prices, is_kept, account.order.sale.offers)
 }
 
