@@ -124,6 +124,6 @@ real run has 10,000 pairs.
 
 ### Checked at run time
 
-Whenever a saved order is read, its payments are checked against its price, each payment's total
-refund against the returns, and each confirmation against the refunds. An edit that keeps all of
-those true, such as moving cents between two settlements or putting back an old copy, isn't noticed.
+Whenever a saved order is read, its payments are checked against its price, each settlement's refunds
+against its returns, and each confirmation against the refunds. An edit that keeps all of those true,
+such as putting back an old copy, isn't noticed.

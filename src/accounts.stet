@@ -132,13 +132,31 @@ pub fn Account.restore(
   if not pairs.all(history => history.is_within(settlements.size)) { return none }
   if not settlements.all(settlement => settlement.refunds.size == order.paid.size) { return none }
 
-  proof shares_grow(order, pairs, pairs)
-  for payment, share in shares_due(order, pairs) {
-    if money.total(settlements.map(settlement => settlement.refunds[payment])) != share {
-      return none
+  var before = shares_due(order, pairs, 0)
+  proof nothing_is_due_at_first(order, pairs)
+  for at, settlement in settlements {
+    invariant before.size == order.paid.size
+    invariant every payment in 0..before.size {
+      before[payment] == refunded_to(settlements[..at], payment)
     }
+
+    invariant every count in 0..=at {
+      every payment in 0..order.paid.size {
+        refunded_to(settlements[..count], payment)
+          == shares.share(due_after(order, pairs, count), order.paid, payment)
+      }
+    }
+
+    after = shares_due(order, pairs, at + 1)
+    for payment, cents in settlement.refunds {
+      if cents != after[payment] - before[payment] { return none }
+    }
+
+    before = after
   }
 
+  proof all_is_due_at_last(order, pairs, settlements.size)
+  proof shares_grow(order, pairs, pairs)
   account = Account { order, histories: pairs, settlements, confirmations: Map() }
   payout_keys = Set.of(account.unconfirmed_payouts().map(payout => payout.key))
   if not confirmations.all((key, _) => payout_keys.has(key)) { return none }
@@ -227,8 +245,10 @@ pub fn Account.settle(edit self, answers: [Answer?]) {
   settled = settled_histories(@histories, answers, @settlements.size)
   if settled == @histories { return }
 
-  before = shares_due(@order, @histories)
-  after = shares_due(@order, settled)
+  before = shares_due(@order, @histories, @settlements.size)
+  after = shares_due(@order, settled, @settlements.size + 1)
+  proof all_is_due_at_last(@order, @histories, @settlements.size)
+  proof all_is_due_at_last(@order, settled, @settlements.size + 1)
   proof shares_grow(@order, @histories, settled)
   var refunds = List<Cents>()
   for payment in 0..after.size {
@@ -244,9 +264,6 @@ pub fn Account.settle(edit self, answers: [Answer?]) {
     prove settled.map(history => history.is_kept_after(count))
       == @histories.map(history => history.is_kept_after(count))
   }
-
-  prove @histories.map(history => history.is_kept_after(@settlements.size))
-    == @histories.map(history => not history.is_refunded())
 
   @histories = settled
   @settlements.push(Settlement { refunds })
@@ -271,15 +288,15 @@ fn settled_histories(pairs: [History], answers: [Answer?], settlement: Size) -> 
   settled
 }
 
-// Returns all that each payment should have back.
-fn shares_due(order: Order, pairs: [History]) -> List<Cents> {
+// Returns all that each payment should have back after the first `count` settlements.
+fn shares_due(order: Order, pairs: [History], count: Size) -> List<Cents> {
   require pairs.size == order.prices.size
   claim result.size == order.paid.size
   claim every payment in 0..result.size {
-    result[payment] == shares.share(due(order, pairs), order.paid, payment)
+    result[payment] == shares.share(due_after(order, pairs, count), order.paid, payment)
   }
 
-  kept = pairs.map(history => not history.is_refunded())
+  kept = pairs.map(history => history.is_kept_after(count))
   price = pricing.bill(order.prices, kept, order.sale.offers).total()
   shares.spread(order.paid.sum() - price, order.paid)
 }

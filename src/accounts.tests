@@ -80,6 +80,9 @@ test "an account is restored only if its parts agree" {
 
   refunds: List<List<Cents>> = each<List<List<Cents>>>(
     [[0, 0], [3_751, 1_249]],
+    [[1, 0], [3_749, 1_250]],
+    [[3_750, 1_250], [0, 0]],
+    [[0, 0], [0, 0], [3_750, 1_250]],
     [[0, 0], [3_750]],
     [[3_750, 1_250]],
     [[money.max_cents, 0], [3_750, 1_250]],

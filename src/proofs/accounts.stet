@@ -23,6 +23,25 @@ proof fn shares_grow(order: Order, earlier: [History], later: [History]) {
   pricing.keeping_less_never_costs_more(order.prices, fewer, more, order.sale.offers)
 }
 
+proof fn nothing_is_due_at_first(order: Order, pairs: [History]) {
+  require pairs.size == order.prices.size
+  claim every payment in 0..order.paid.size {
+    shares.share(due_after(order, pairs, 0), order.paid, payment) == 0
+  } by {
+    shares.no_refund_has_no_shares(order.paid, payment)
+  }
+
+  prove pairs.map(history => history.is_kept_after(0)) == order.prices.map(_ => true)
+}
+
+proof fn all_is_due_at_last(order: Order, pairs: [History], count: Size) {
+  require every history in pairs { history.is_within(count) }
+  claim due_after(order, pairs, count) == due(order, pairs)
+
+  prove pairs.map(history => history.is_kept_after(count))
+    == pairs.map(history => not history.is_refunded())
+}
+
 // What these payouts give a payment for a range of settlements.
 spec fn cents_from(payouts: [Payout], payment: Payment, from: Int, to: Int) -> Int {
   payouts.sum(payout => if payout.payment.id == payment.id and from <= payout.settlement < to {
