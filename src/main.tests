@@ -263,6 +263,24 @@ test "a size that's in stock is reserved, and nothing is refunded" {
   })
 }
 
+test "an exchanged pair isn't refunded too, if its file's pairs have been put in another order" {
+  with_desk(() => {
+    expect run_command("settle 1001 A=43").exit_code == 0
+
+    // A and B change places, and so do their histories, so the file still tells the truth.
+    a = `{"tag":"A","sku":"TRAIL","name":"Trail Runner","size":"42","cents":10000}`
+    b = `{"tag":"B","sku":"LOAFER","name":"City Loafer","size":"41","cents":8000}`
+    exchanged = `{"exchanges":[{"size":"43","reservation":"R-1","settlement":0}],"state":"kept"}`
+    untouched = `{"exchanges":[],"state":"kept"}`
+    replace_in_file(account_file, "{a},{b}", "{b},{a}")
+    replace_in_file(account_file, "{exchanged},{untouched}", "{untouched},{exchanged}")
+
+    run = run_command("settle 1001 A")
+    expect Peers.refunded() == [0, 0]
+    expect run == failure(2, "the file of order 1001 is damaged: its pairs aren't dearest first")
+  })
+}
+
 test "a size that's gone is refunded, and isn't reserved once it's back" {
   with_desk(() => {
     run = run_command("settle 1001 B=45")
