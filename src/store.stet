@@ -33,8 +33,9 @@ data Saved {
 
 Saved is Json { is_saved = true }
 
-spec fn Saved.has_returns_of(self, account: Account) -> Bool {
-  @histories == account.histories
+spec fn Saved.describes(self, account: Account) -> Bool {
+  @sale == account.order.sale
+    and @histories == account.histories
     and @settlements == account.settlements
     and identical(@confirmations, account.confirmations)
 }
@@ -68,7 +69,7 @@ pub fn Store.load(self, id: Id) -> Account {
   claim if succeeds {
     any io.read returned text {
       any found: Saved {
-        json.means_as_saved(json.unmarked(text), found) and found.has_returns_of(result)
+        json.means_as_saved(json.unmarked(text), found) and found.describes(result)
       }
     }
   }
