@@ -125,5 +125,5 @@ real run has 10,000 pairs.
 ### Checked at run time
 
 Whenever a saved order is read, its payments are checked against its price, each settlement's refunds
-against its returns, and each confirmation against the refunds. An edit that keeps all of those true,
-such as putting back an old copy, isn't noticed.
+against its returns, and each confirmation against the refunds. Its pairs have to be dearest first.
+An edit that keeps all of those true, such as putting back an old copy, isn't noticed.

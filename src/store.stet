@@ -91,6 +91,12 @@ pub fn Store.load(self, id: Id) -> Account {
   }
 
   order = Order.of(sale) catch e { fail Damaged { order: id, reason: "{e}" } }
+
+  // A history belongs to the pair at its position, so sorting mustn't have moved any.
+  if order.sale != sale {
+    fail Damaged { order: id, reason: "its pairs aren't dearest first" }
+  }
+
   Account.restore(order, histories, settlements, confirmations)
     else fail Damaged { order: id, reason: "its refunds don't match its returns" }
 }
