@@ -2,12 +2,14 @@
 # Runs the built program, $PROGRAM, against the stand-in servers over a real socket, at $PORT. It
 # runs in an empty folder.
 import collections
+import fcntl
 import json
 import os
 import pathlib
 import subprocess
 import sys
 import threading
+import unittest.mock
 
 examples = pathlib.Path(__file__).resolve().parent.parent / "examples"
 sys.dont_write_bytecode = True
@@ -44,6 +46,31 @@ def test_the_example():
     assert returns("resume") == ""
 
 
+def is_locked(path):
+    with path.open("r+") as file:
+        try:
+            fcntl.flock(file, fcntl.LOCK_SH | fcntl.LOCK_NB)
+        except BlockingIOError:
+            return True
+    return False
+
+
+# On NFS or SMB, other machines see a lock on a file, but perhaps not one on a folder.
+def test_a_desk_locks_a_file_that_other_desks_can_open():
+    returns("add", examples / "other_order.json")
+    folder = pathlib.Path("data/1002")
+    locked = []
+
+    def reserve(request):
+        locked.extend(path for path in folder.iterdir() if is_locked(path))
+        return Servers.reserve(servers, request)
+
+    with unittest.mock.patch.object(servers, "reserve", reserve):
+        returns("settle", "1002", "A=43")
+    assert len(locked) == 1, locked
+    assert locked[0].stat().st_mode == (folder / "account.json").stat().st_mode
+
+
 def test_a_huge_order(pair_count=10_000, payment_count=100):
     prices = [10_000 + 2 * i for i in range(pair_count)]
     total = sum(prices) - sum(prices[::-1][1::2]) // 2
@@ -76,4 +103,5 @@ def test_a_huge_order(pair_count=10_000, payment_count=100):
 
 
 test_the_example()
+test_a_desk_locks_a_file_that_other_desks_can_open()
 test_a_huge_order()
