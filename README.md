@@ -39,7 +39,8 @@ Between what was bought and what's kept, the statement says:
 | `show ORDER` | Prints the statement. |
 
 Every command is safe to repeat. Orders are kept in the folder `RETURNS_DIR`, or else `data`. All the
-desks have to share that folder, since it's the only record of what has come back.
+desks have to share that folder, since it's the only record of what has come back. If it's on a
+network disk, that has to support file locks between machines.
 
 | Exit code | Meaning |
 |-|-|

@@ -58,10 +58,17 @@ pub fn Store.order_ids(self) -> List<Id> {
 }
 
 // Keeps other runs from changing this order, until the result is dropped.
-pub fn Store.lock(self, id: Id) -> io.Lock {
-  io.lock("{@folder}/{id}/") catch io.Error { reason: :missing, .. } {
+//
+// It locks a file, since other machines may not see a lock on a shared folder. `io.lock` would make
+// one that no other user could open.
+pub fn Store.lock(self, id: Id) -> io.File {
+  path: Path = "{@folder}/{id}/lock"
+  file = io.open_to_write(path, durable: false) catch io.Error { reason: :missing, .. } {
     fail Refusal.unknown_order(id)
   }
+
+  file.lock()
+  file
 }
 
 pub fn Store.load(self, id: Id) -> Account {
