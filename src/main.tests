@@ -1,8 +1,9 @@
 // These tests run the real main on a simulated machine, against the fake servers in fakes.tests.
+import sim
 import tasks
 import server/scenarios {
   Behavior, CommandResult, Peers, check_all_or_nothing, check_concurrent, main_host, peer_address,
-  set_peer, set_peer_behavior, read_file, run_command, write_file,
+  set_peer, set_peer_behavior, read_file, run_command, start_command, write_file,
 }
 import ./fakes
 import ./samples
@@ -432,6 +433,29 @@ test "an order that stays unfinished holds up no later customer's refund" {
     expect run.exit_code == 3 and not run.stderr.contains("order 1002")
     expect run.stdout == run_command("show 1001").stdout + run_command("show 1002").stdout
     expect Peers.refunded("1002") == [1_350, 4_050, 2_700]
+  })
+}
+
+test "a desk that has stalled holds up no other customer's refund" {
+  with_two_orders(() => {
+    for payment in ["gift-77", "amex-9"] { Peers.decline(payment) }
+    for order in ["1001", "1002"] { expect run_command("settle {order} B").exit_code == 3 }
+    Peers.recover()
+
+    (stalled, resumed) = sim.pause_at_file_operation(
+      10,
+      1h,
+      () => run_command("settle 1001 A=43"),
+      _ => {
+        resuming = start_command("resume")
+        _ = resuming.wait_for_exit(1m)
+        expect Peers.refunded("1002") == [1_350, 4_050, 2_700]
+        expect resuming.exit_code() == 3
+      },
+    )
+
+    expect resumed is not none and stalled.exit_code == 0
+    expect Peers.replacements() == "A.1" and Peers.refunded() == [3_750, 1_250]
   })
 }
 
