@@ -436,25 +436,28 @@ test "an order that stays unfinished holds up no later customer's refund" {
   })
 }
 
-test "a desk that has stalled holds up no other customer's refund" {
+test "wherever a desk stalls, it holds up no other customer's refund" {
   with_two_orders(() => {
     for payment in ["gift-77", "amex-9"] { Peers.decline(payment) }
     for order in ["1001", "1002"] { expect run_command("settle {order} B").exit_code == 3 }
     Peers.recover()
 
+    operation = each(1..=60)
     (stalled, resumed) = sim.pause_at_file_operation(
-      10,
+      operation,
       1h,
       () => run_command("settle 1001 A=43"),
       _ => {
         resuming = start_command("resume")
         _ = resuming.wait_for_exit(1m)
         expect Peers.refunded("1002") == [1_350, 4_050, 2_700]
-        expect resuming.exit_code() == 3
+        is_owed = run_command("show 1001").stdout.contains("owed")
+        expect resuming.exit_code() == if is_owed { 3 } else { 0 }
       },
     )
 
-    expect resumed is not none and stalled.exit_code == 0
+    if operation == 60 { expect resumed is none }  // So no operation was left out.
+    expect stalled.exit_code == 0
     expect Peers.replacements() == "A.1" and Peers.refunded() == [3_750, 1_250]
   })
 }
