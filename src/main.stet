@@ -55,6 +55,9 @@ const refused = 1
 const failed = 2
 const unfinished = 3
 
+// `resume` has other customers to get to, so it soon gives up on a desk that may have stalled.
+const resume_lock_wait = 5s
+
 data BadOrder { reason: Text }
 
 fn add(orders_store: Store, file: Path) {
@@ -99,7 +102,11 @@ fn resume(returns_desk: Desk) -> u8 {
       if returns_desk.store.load(id).is_finished() { continue }
       settle(returns_desk, id, [])
     } catch e {
-      report(failed, "order {id} wasn't resumed: {e}")
+      match e {
+        io.Error { reason: :busy, .. } =>
+          report(unfinished, "order {id} is busy, so run `returns resume` later")
+        else => report(failed, "order {id} wasn't resumed: {e}")
+      }
     }
 
     if outcome != done and exit_code != failed { exit_code = outcome }
@@ -113,7 +120,7 @@ fn run(command: Command) -> u8 {
   match command {
     :add(file) => add(orders_store, file.path())
     :settle(id, scanned) => return settle(open_desk(orders_store), id, scanned)
-    :resume => return resume(open_desk(orders_store))
+    :resume => return resume(open_desk(Store { ..orders_store, lock_wait: resume_lock_wait }))
     :show(id) => io.write_stdout(statements.statement(orders_store.load(id)))
   }
 

@@ -453,6 +453,7 @@ test "wherever a desk stalls, it holds up no other customer's refund" {
         expect Peers.refunded("1002") == [1_350, 4_050, 2_700]
         is_owed = run_command("show 1001").stdout.contains("owed")
         expect resuming.exit_code() == if is_owed { 3 } else { 0 }
+        expect resuming.stderr().contains("order 1001 is busy") == is_owed
       },
     )
 

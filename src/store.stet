@@ -5,7 +5,8 @@ import ./accounts { Account, Settlement }
 import ./histories { History }
 import ./orders { Id, Order, Sale }
 
-pub data Store { folder: Path }
+// `lock_wait` is how long to wait for an order that another run has locked.
+pub data Store { folder: Path, lock_wait: Duration = forever }
 
 pub type Refusal = unknown_order(Id) | id_taken(Id)
 
@@ -57,7 +58,8 @@ pub fn Store.order_ids(self) -> List<Id> {
   ids.filter(id => io.exists(@file(id)) catch _ { true })
 }
 
-// Keeps other runs from changing this order, until the result is dropped.
+// Keeps other runs from changing this order, until the result is dropped. Fails with `busy` if
+// another run doesn't let go in time.
 //
 // It locks a file, since other machines may not see a lock on a shared folder. `io.lock` would make
 // one that no other user could open.
@@ -67,7 +69,7 @@ pub fn Store.lock(self, id: Id) -> io.File {
     fail Refusal.unknown_order(id)
   }
 
-  file.lock()
+  file.lock(@lock_wait)
   file
 }
 
