@@ -293,6 +293,16 @@ test "a size that's gone is refunded, and isn't reserved once it's back" {
   })
 }
 
+test "a size with a stray character isn't taken for one that's sold out" {
+  with_desk(() => {
+    run = run_command("settle 1001 '{each("A=43\r", "A=43 ", "A==43", "A=43 B=42")}'")
+    expect Peers.refunded() == [0, 0]
+    expect run == failure(2, "PAIRS must be TAG or TAG=SIZE (see --help)") and Peers.calls == 0
+
+    expect run_command("settle 1001 A=43").exit_code == 0 and Peers.replacements() == "A.1"
+  })
+}
+
 test "each payment gets one refund for all the pairs of a visit" {
   with_desk(() => {
     expect run_command("settle 1001 A=43 B=45 C").exit_code == 0
