@@ -18,3 +18,29 @@ test "a pair has only one spelling" {
   expect Scan.read(each("", "=43", ".1", "A.", "A.0", "A.01", "A.+1", "A.1.1", "A B")) is none
   expect Scan.read("A.99999999999999999999") is none
 }
+
+// Words of printable ASCII, as a warehouse might spell a size.
+type Letter = u8 where '!' <= it <= '~' and it != '='
+type Word = List<Letter> where it.size > 0
+type Words = List<Word> where it.size > 0
+
+fn size_of(words: Words) -> Text {
+  words.map(word => word.map(letter => "{Char(letter)}").join("")).join(" ")
+}
+
+test "a size is asked for just as it's spelled" (words: Words) {
+  size = size_of(words) + each("", "½", " 2/3")
+  expect Scan.read("A={size}")?.wish == Wish.exchange(size)
+}
+
+test "nothing that the clerk can't see is taken for part of a size" (words: Words) {
+  size = size_of(words)
+  unseen = each(" ", "\t", "\r", "\n", "\u{0}", "\u{1d}", "\u{a0}", "\u{200b}", "\u{feff}")
+  expect Scan.read("A={size}{unseen}") is none and Scan.read("A={unseen}{size}") is none
+}
+
+test "scans that have run together aren't taken for one" (words: Words, separator: Text) {
+  size = size_of(words)
+  expect Scan.read("A={size}{separator}B={size}") is none
+  expect Scan.read("A={size}{each("\t", "\r", "\n")}B") is none
+}
