@@ -32,6 +32,8 @@ The spec is a short brief, so each of these was decided here.
 - One bad scan refuses the whole command. A scan that repeats an earlier one is noted and skipped, and
   one that asks for something else for the same pair is refused.
 - An exchange is for the same SKU, at no charge. Any size may be asked for, even the same one.
+- A scan is refused, with exit code 2, if its size has a space at either end, a control character or
+  an `=`.
 - A pair that's waiting for the warehouse is priced and listed as kept, and holds up no other return.
 - A return can refund 0.00, if the offers that it unwinds are worth as much as the pair.
 - Each payment gets at most one refund for each settlement, and none of 0.00.

@@ -28,7 +28,7 @@ pub Scan is FromText {
 
   fn read(text: Str) -> Scan? {
     (tag, size) = text.cut('=')
-    wish: Wish = if size is some(wanted) { :exchange(try ShoeSize.of(wanted)) } else { :refund }
+    wish: Wish = if size is some(wanted) { :exchange(try read_size(wanted)) } else { :refund }
     Scan { tag: try read_tag(tag), wish }
   }
 }
@@ -38,4 +38,12 @@ fn read_tag(text: Str) -> Tag? {
   digits = suffix else return Tag { original: try Id.of(original), generation: 0 }
   if digits.starts_with("0") { return none }
   Tag { original: try Id.of(original), generation: try Size.of(try digits.parse_digits(10)) }
+}
+
+// The warehouse may call a garbled size sold out, and the refund for that can't be undone.
+fn read_size(text: Str) -> ShoeSize? {
+  chars = text.char_list()
+  if chars.any(c => c == '=' or c.is_unsafe_to_print()) { return none }
+  if "{try chars.first()}".is_blank() or "{try chars.last()}".is_blank() { return none }
+  ShoeSize.of(text)
 }
