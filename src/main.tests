@@ -482,6 +482,21 @@ test "a damaged order sets the exit code of resume, whether an unfinished one is
   })
 }
 
+test "a statement that can't be printed isn't reported as a refund that wasn't sent" {
+  with_desk(() => {
+    Peers.decline("gift-77")
+    expect run_command("settle 1001 B").exit_code == 3
+    Peers.recover()
+
+    run = start_command("resume")
+    run.close_output()
+    expect run.wait_for_exit(1m) == 2 and Peers.refunded() == [3_750, 1_250]
+    expect not run.stderr().contains("wasn't resumed")
+    expect run.stderr()
+      .starts_with("returns: order 1001 is saved, but its statement wasn't printed")
+  })
+}
+
 test "resume doesn't take a missing folder for an empty one" {
   with_desk(() => {
     expect run_command("RETURNS_DIR=elsewhere resume")
