@@ -497,6 +497,21 @@ test "a statement that can't be printed isn't reported as a refund that wasn't s
   })
 }
 
+test "without its output, a command still says that the order is saved, and if it's unfinished" {
+  with_desk(() => {
+    Peers.decline("gift-77")
+    expect run_command("settle 1001 B").exit_code == 3
+    can_finish = each(false, true)
+    if can_finish { Peers.recover() }
+
+    run = start_command(each("settle 1001 C", "resume"))
+    run.close_output()
+    expect run.wait_for_exit(1m) == 2
+    expect run.stderr().contains("order 1001 isn't finished") == not can_finish
+    expect run.stderr().contains("order 1001 is saved")
+  })
+}
+
 test "resume doesn't take a missing folder for an empty one" {
   with_desk(() => {
     expect run_command("RETURNS_DIR=elsewhere resume")
