@@ -48,3 +48,4 @@ The spec is a short brief, so each of these was decided here.
 - `resume` goes on past an order that's damaged, can't be read or stays unfinished, and exits with 2
   if any was damaged or unreadable.
 - `resume` waits five seconds for an order that another desk has, and then counts it as unfinished.
+- If a statement can't be printed, the return stands. The command says so, and exits with 2.

@@ -74,9 +74,13 @@ fn open_desk(take orders_store: Store) -> Desk {
 
 fn settle(returns_desk: Desk, id: Id, scanned: [Scan]) -> u8 {
   account = returns_desk.settle(id, scanned)
-  io.write_stdout(statements.statement(account))
-  if account.is_finished() { return done }
-  report(unfinished, "order {id} isn't finished, so run `returns resume` later")
+  var exit_code: u8 = if account.is_finished() { done } else { unfinished }
+  io.write_stdout(statements.statement(account)) catch e {
+    exit_code = report(failed, "order {id} is saved, but its statement wasn't printed: {e}")
+  }
+
+  if account.is_finished() { return exit_code }
+  report(exit_code, "order {id} isn't finished, so run `returns resume` later")
 }
 
 // An order that can't be finished, or even read, holds up no other.
