@@ -31,7 +31,17 @@ claim before Store.save(_, saving) {
     or Store.load(_, saving.order.sale.id) failed store.Refusal
 }
 
-claim never uses io.save except [Store.save]
+// Nothing else writes to a file or removes one.
+claim never uses files except [
+  files.read,
+  Store.save,
+  io.make_folders,
+  io.sync_parent,
+  io.open_to_write,
+  io.File.lock,
+]
+
+claim before Store.save(_, saving) { Store.lock(_, saving.order.sale.id) returned _ }
 
 // Accounts are only changed at the desk, whose claims say when.
 claim never uses Account.take_back except [Desk.settle]

@@ -116,6 +116,14 @@ test "a damaged account is reported, and never overwritten" {
   })
 }
 
+test "an order that can't be read isn't taken for one that was never added" {
+  with_desk(() => {
+    main_host().edit_disk(disk => disk.denied.push(account_file))
+    expect run_command(each("show 1001", "settle 1001 B", "add order.json"))
+      == failure(2, "\"{account_file}\": access is denied")
+  })
+}
+
 test "whatever fails, an order is added whole or not at all" {
   with_empty_desk(() => check_all_or_nothing("add order.json", reads: ["show 1001"]))
 }

@@ -75,6 +75,7 @@ pub fn Store.lock(self, id: Id) -> io.File {
 
 pub fn Store.load(self, id: Id) -> Account {
   claim if succeeds { result.order.sale.id == id }
+  claim before io.read(path, _) { path == @file(id) }
   claim if succeeds {
     any io.read returned text {
       any found: Saved {
@@ -82,6 +83,9 @@ pub fn Store.load(self, id: Id) -> Account {
       }
     }
   }
+
+  // `add` starts an unknown order afresh, so one that merely can't be read mustn't count as that.
+  claim if fails Refusal(_) { io.read failed io.Error { reason: :missing, .. } }
 
   contents = io.read(@file(id)) catch io.Error { reason: :missing, .. } {
     fail Refusal.unknown_order(id)
@@ -112,9 +116,11 @@ pub fn Store.load(self, id: Id) -> Account {
 
 // The caller has to hold the order's lock.
 pub fn Store.save(self, account: Account) {
+  claim io.save.calls.size <= 1
+  claim never uses files except [io.save]
   claim if succeeds {
-    any io.save(_, contents, _) returned _ {
-      json.spells(contents, Saved {
+    any io.save(path, contents, durable) returned _ {
+      path == @file(account.order.sale.id) and durable and json.spells(contents, Saved {
         sale: account.order.sale,
         histories: account.histories,
         settlements: account.settlements,
