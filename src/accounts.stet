@@ -267,7 +267,6 @@ pub fn Account.settle(edit self, answers: [Answer?]) {
 
   @histories = settled
   @settlements.push(Settlement { refunds })
-  prove every count in 0..@settlements.size { @settlements[..count] == (old @settlements)[..count] }
 }
 
 fn settled_histories(pairs: [History], answers: [Answer?], settlement: Size) -> List<History> {

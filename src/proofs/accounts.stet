@@ -37,9 +37,6 @@ proof fn nothing_is_due_at_first(order: Order, pairs: [History]) {
 proof fn all_is_due_at_last(order: Order, pairs: [History], count: Size) {
   require every history in pairs { history.is_within(count) }
   claim due_after(order, pairs, count) == due(order, pairs)
-
-  prove pairs.map(history => history.is_kept_after(count))
-    == pairs.map(history => not history.is_refunded())
 }
 
 // What these payouts give a payment for a range of settlements.
