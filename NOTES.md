@@ -9,7 +9,9 @@ The spec is a short brief, so each of these was decided here.
    that out of the refund. The spec wants the two totals equal, and the desk can't charge. So the
    saving shrinks cent by cent below the minimum: 190.00 of shoes cost 150.00, and 140.00 cost 140.00.
 2. **What do the two servers' APIs look like?** The spec gives none, so README.md defines them. Rules
-   1 and 5 below need both servers to remember their answer to an idempotency key for good.
+   1 and 5 below need both servers to remember their answer to an idempotency key for good. Can
+   the real ones? A payment server that forgets a key before `resume` runs can pay a refund twice.
+   And do they limit a key's length? Ids have no limit here, so a long one could leave a refund owed.
 3. **Where do orders come from?** The spec names no order server, so the desk adds each from a file.
 4. **Should vouchers be refunded before cards, or after?** Neither: a refund is spread in proportion
    to what each paid.
@@ -17,7 +19,14 @@ The spec is a short brief, so each of these was decided here.
    again. It's never moved to another payment, which could then get back more than it paid.
 6. **Should the desk be able to cancel an exchange that the warehouse never answers?** It can't, since
    the size may have been reserved. The pair waits until the warehouse says reserved or sold out.
+   So a mistyped size can't be corrected: it's refunded if the warehouse calls it sold out, and waits
+   for good if the warehouse refuses it. An answer such as "no such size" would let the desk ask again.
 7. **Are there tax, shipping or a deadline for returns?** No. A price includes any tax.
+8. **Can the servers refuse a second return of a pair, or a refund beyond what was paid?** Nothing
+   here asks them to, so rules 1, 2, 5 and 7 need the one folder of orders to be shared and never
+   rolled back. Restoring a backup breaks them, and so does adding an order again in another folder,
+   which is easy while `RETURNS_DIR` defaults to `data` in the working folder. The desk can't tell
+   without a way to ask the servers what they've done for an order. Should `RETURNS_DIR` be required?
 
 ## Rules that must always hold
 1. A pair that I return gets me one exchange or one refund, never both, and never two.
@@ -38,9 +47,11 @@ The spec is a short brief, so each of these was decided here.
 - A return can refund 0.00, if the offers that it unwinds are worth as much as the pair.
 - Each payment gets at most one refund for each settlement, and none of 0.00.
 - `settle` also retries its order's unconfirmed calls. Each run tries a call up to three times, for
-  five seconds each. Another desk that wants the same order waits its turn.
+  five seconds each, and waits up to about 30 seconds between them if the server sends Retry-After.
+  Another desk that wants the same order waits its turn.
 - Adding the same order again changes nothing, and a different order with the same id is refused. So
-  is one that lists a spend-and-save offer without reaching its minimum, or that has an unknown field.
+  is one that lists a saving without reaching its minimum, or that has an unknown field. An order
+  counts as different if its payments, or pairs of the same price, are listed in another order.
 - Ids and tags are ASCII letters, digits, - and _, and their case matters.
 - An order's amounts may add up to 2^53 - 1 cents, the most that every JSON reader carries exactly.
 - A damaged order is reported and never overwritten. That includes one with a confirmation for a

@@ -47,7 +47,7 @@ network disk, that has to support file locks between machines.
 | 0 | It's done. |
 | 1 | The order or a scan was refused, and nothing has changed. |
 | 2 | An argument, a setting or a file is at fault. Mend that, and run the command again. |
-| 3 | The return is saved, but a server hasn't confirmed part of it. Run `resume` later. |
+| 3 | The return is saved, but a server hasn't confirmed part of it, or `resume` found another desk busy with it. Run `resume` later. |
 
 ## Orders
 
@@ -86,6 +86,7 @@ These are proved of the desk's record of an order, for any prices, offers, payme
 - Each is allotted the same, whether the pairs came back together or separately.
 - The refunds add up to what was paid, less the price of what's kept. Keeping fewer pairs never costs
   more, so a return never leaves the customer owing money.
+- Each settlement allots a payment just what that settlement's returns add to its share.
 - A pair that's handed back for an exchange is refunded only if the reply to its own reservation was
   read as "sold out".
 - A refund is marked as sent only after the reply to its own call was read as "refunded". That mark
@@ -107,8 +108,9 @@ These are proved of what's sent:
 ### Where the proofs stop
 
 - They're about one run at a time. A save is proved to keep every outcome and confirmation that the
-  run loaded, and a load to return the ones in the file that it read. That the next run reads what
-  this one saved, despite crashes and other desks, is only tested.
+  run loaded, and a load to return just what the order's file holds. It says that there's no such
+  order only if that file is missing. That the next run reads what this one saved, despite crashes and
+  other desks, is only tested, and only on one machine. No test uses a network disk.
 - They can't cover the servers. One that forgets a key may pay twice.
 - They don't rule out a panic, or say that a sound order is always accepted, loaded and saved.
 - The price in them is a formula in src/pricing.stet. That it's the price described above is tested.
@@ -127,4 +129,6 @@ real run has 10,000 pairs.
 
 Whenever a saved order is read, its payments are checked against its price, each settlement's refunds
 against its returns, and each confirmation against the refunds. Its pairs have to be dearest first.
-An edit that keeps all of those true, such as putting back an old copy, isn't noticed.
+An edit that keeps all of those true, such as putting back an old copy, isn't noticed. **So don't
+restore an order from a backup, or add it again in another folder, once it has had returns.** A pair
+could then be settled twice, a card overpaid, or a refund called sent that never was.
