@@ -31,8 +31,7 @@ pub type Account {
       == shares.share(due(@order, @histories), @order.paid, payment)
   }
 
-  // That was so before each settlement too, so a settlement's amounts follow from its returns, and
-  // none can be changed once it has been sent.
+  // That was so before each settlement too, so a settlement's amounts follow from its returns.
   claim every history in @histories { history.is_within(@settlements.size) }
   claim every count in 0..@settlements.size {
     every payment in 0..@order.paid.size {

@@ -41,6 +41,7 @@ claim never uses files except [
   io.File.lock,
 ]
 
+// An order is locked before it's saved. That the lock is still held then is only tested.
 claim before Store.save(_, saving) { Store.lock(_, saving.order.sale.id) returned _ }
 
 // Accounts are only changed at the desk, whose claims say when.
