@@ -25,7 +25,7 @@ fn with_empty_desk(story: fn()) {
     main,
     autostart: false,
     settings: variables,
-    files: [("order.json", samples.order_json)],
+    files: [("order.json", samples.order_json), ("data/.keep", "")],
     story,
   )
 }
@@ -55,6 +55,20 @@ fn replace_in_file(path: Str, piece: Str, replacement: Str) {
   contents = read_file(path) else panic("the file is there")
   expect contents.contains(piece)
   write_file(path, contents.replace(piece, replacement))
+}
+
+// ## The folder of orders
+
+test "an order that has had returns can't be started afresh in a mistyped folder" {
+  with_desk(() => {
+    for scanned in ["C", "A B"] { expect run_command("settle 1001 {scanned}").exit_code == 0 }
+
+    for command in ["add order.json", "settle 1001 A", "settle 1001 B", "settle 1001 C"] {
+      _ = run_command("RETURNS_DIR=dta {command}")
+    }
+
+    expect Peers.refunded() == [13_500, 4_500] and read_file("dta/1001/account.json") is none
+  })
 }
 
 // ## Orders
