@@ -1,6 +1,7 @@
 // The command line of a shoe store's returns desk. README.md describes each command.
 import cli
 import error
+import file_details
 import io
 import json
 import settings
@@ -35,11 +36,14 @@ claim before Store.save(_, saving) {
 claim never uses files except [
   files.read,
   Store.save,
-  io.make_folders,
+  file_details.make_folder,
   io.sync_parent,
   io.open_to_write,
   io.File.lock,
 ]
+
+// No command starts a new folder of orders. The only folder that's made is an order's own.
+claim never uses file_details.make_folder except [Store.add]
 
 // An order is locked before it's saved. That the lock is still held then is only tested.
 claim before Store.save(_, saving) { Store.lock(_, saving.order.sale.id) returned _ }

@@ -71,6 +71,31 @@ test "an order that has had returns can't be started afresh in a mistyped folder
   })
 }
 
+fn disk_contents() -> (Map<Text, List<u8>>, Map<Text, Bool>) {
+  main_host().edit_disk(disk => (copy disk.files, copy disk.folders))
+}
+
+test "without its folder, no command makes anything or calls a server" {
+  with_desk(() => {
+    folder = each("dta", "data/2027", "shop/returns/data", "order.json")
+    command = each("add order.json", "add other.json", "settle 1001 A=43 B", "resume", "show 1001")
+    before = disk_contents()
+    expect run_command("RETURNS_DIR={folder} {command}")
+      == failure(2, "there's no folder of orders at \"{folder}\", so check RETURNS_DIR")
+    expect disk_contents() == before and Peers.calls == 0
+  })
+}
+
+test "the default folder isn't made either" {
+  scenarios.run(main, autostart: false, files: [("order.json", samples.order_json)], () => {
+    command = each("add order.json", "settle 1001 B", "resume", "show 1001")
+    before = disk_contents()
+    expect run_command(each("", "RETURNS_DIR= ") + command)
+      == failure(2, `there's no folder of orders at "data", so check RETURNS_DIR`)
+    expect disk_contents() == before
+  })
+}
+
 // ## Orders
 
 test "an order that's been added can be shown" {

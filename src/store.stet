@@ -1,4 +1,5 @@
 // Keeps each order's account in a folder of its own, as ID/account.json.
+import file_details
 import io
 import json { Json }
 import ./accounts { Account, Settlement }
@@ -43,8 +44,10 @@ spec fn Saved.describes(self, account: Account) -> Bool {
 
 // Adding the same order again keeps its returns.
 pub fn Store.add(self, take order: Order) {
+  claim before file_details.make_folder(path, _, _) { path == @order_folder((old order).sale.id) }
+
   id = copy order.sale.id
-  io.make_folders("{@folder}/{id}")
+  io.make_folders(@order_folder(id))
   _lock = @lock(id)
   account = @load(id) catch Refusal(_) { Account.open(order) }
   if account.order != order { fail Refusal.id_taken(id) }
@@ -138,5 +141,7 @@ pub fn Store.save(self, account: Account) {
 
   io.save(@file(account.order.sale.id), json.encode(saved))
 }
+
+fn Store.order_folder(self, id: Id) -> Path { "{@folder}/{id}" }
 
 fn Store.file(self, id: Id) -> Path { "{@folder}/{id}/account.json" }
