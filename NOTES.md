@@ -22,11 +22,6 @@ The spec is a short brief, so each of these was decided here.
    So a mistyped size can't be corrected: it's refunded if the warehouse calls it sold out, and waits
    for good if the warehouse refuses it. An answer such as "no such size" would let the desk ask again.
 7. **Are there tax, shipping or a deadline for returns?** No. A price includes any tax.
-8. **Can the servers refuse a second return of a pair, or a refund beyond what was paid?** Nothing
-   here asks them to, so rules 1, 2, 5 and 7 need the one folder of orders to be shared and never
-   rolled back. Restoring a backup breaks them, and so does adding an order again in another folder,
-   which is easy while `RETURNS_DIR` defaults to `data` in the working folder. The desk can't tell
-   without a way to ask the servers what they've done for an order. Should `RETURNS_DIR` be required?
 
 ## Rules that must always hold
 1. A pair that I return gets me one exchange or one refund, never both, and never two.
@@ -36,8 +31,14 @@ The spec is a short brief, so each of these was decided here.
 5. Whatever crashes or times out, a refund is neither lost nor paid twice.
 6. I get a refund in place of my exchange only if the warehouse has said that the size is gone.
 7. My statement adds up, and calls a refund sent only if the payment server has confirmed it.
+8. No command starts a new folder of orders.
+
+The servers check nothing but a call's key. So rules 1, 2, 5 and 7 need the one folder of orders to be
+shared, and never rolled back.
 
 ## Other rules
+- A missing folder of orders is reported before anything else but a wrong argument. So is a file in
+  its place.
 - One bad scan refuses the whole command. A scan that repeats an earlier one is noted and skipped, and
   one that asks for something else for the same pair is refused.
 - An exchange is for the same SKU, at no charge. Any size may be asked for, even the same one.

@@ -6,9 +6,10 @@ vouchers that paid. If a size is gone, the pair is refunded. The customer gets a
 
 ## Try it
 
-Build it, and start the stand-in for the two servers:
+Build it, make the folder of orders, and start the stand-in for the two servers:
 
     stet build -o tmp/returns
+    mkdir data
     python3 examples/servers.py 8099 &
 
 Then add an order. Its customer wants pair A in size 43, and pair B in size 45, which is sold out:
@@ -38,9 +39,14 @@ Between what was bought and what's kept, the statement says:
 | `resume` | Makes every order's unconfirmed calls again, and prints those orders' statements. |
 | `show ORDER` | Prints the statement. |
 
-Every command is safe to repeat. Orders are kept in the folder `RETURNS_DIR`, or else `data`. All the
-desks have to share that folder, since it's the only record of what has come back. If it's on a
-network disk, that has to support file locks between machines.
+Every command is safe to repeat. Orders are kept in the folder `RETURNS_DIR`, or else `data`. Make it
+once, by hand: if it's missing, every command does nothing and exits with 2. All the desks have to
+share that folder, since it's the only record of what has come back. If it's on a network disk, that
+has to support file locks between machines.
+
+**Another folder that exists, or a restored backup, goes unnoticed.** So once an order has had
+returns, don't add it again in another folder, or put back an old copy of it. A pair could then be
+settled twice, a card overpaid, or a refund called sent that never was.
 
 | Exit code | Meaning |
 |-|-|
@@ -129,6 +135,4 @@ real run has 10,000 pairs.
 
 Whenever a saved order is read, its payments are checked against its price, each settlement's refunds
 against its returns, and each confirmation against the refunds. Its pairs have to be dearest first.
-An edit that keeps all of those true, such as putting back an old copy, isn't noticed. **So don't
-restore an order from a backup, or add it again in another folder, once it has had returns.** A pair
-could then be settled twice, a card overpaid, or a refund called sent that never was.
+An edit that keeps all of those true, such as putting back an old copy, isn't noticed.

@@ -135,11 +135,12 @@ fn resume(returns_desk: Desk) -> u8 {
 }
 
 fn run(command: Command) -> u8 {
-  orders_store = Store { folder: settings.path("RETURNS_DIR") else "data" }
+  lock_wait = if command is :resume { resume_lock_wait } else { forever }
+  orders_store = Store.open(settings.path("RETURNS_DIR") else "data", lock_wait)
   match command {
     :add(file) => add(orders_store, file.path())
     :settle(id, scanned) => return settle(open_desk(orders_store), id, scanned)
-    :resume => return resume(open_desk(Store { ..orders_store, lock_wait: resume_lock_wait }))
+    :resume => return resume(open_desk(orders_store))
     :show(id) => io.write_stdout(statements.statement(orders_store.load(id)))
   }
 
@@ -158,6 +159,8 @@ fn main() -> u8 {
       accounts.Refusal(reason) => report(refused, "nothing was taken back: {reason}")
       store.Refusal(reason) => report(refused, "{reason}")
       store.Damaged(reason) => report(failed, "{reason}")
+      store.MissingFolder(missing) =>
+        report(failed, "there's no folder of orders at \"{missing.folder}\", so check RETURNS_DIR")
       io.Error(reason) => report(failed, "{reason}")
       error.Error(reason) => report(failed, reason.operator_message())
       settings.Invalid(reason) => report(failed, "{reason}")

@@ -25,7 +25,7 @@ fn with_empty_desk(story: fn()) {
     main,
     autostart: false,
     settings: variables,
-    files: [("order.json", samples.order_json), ("data/.keep", "")],
+    files: [("order.json", samples.order_json)],
     story,
   )
 }
@@ -88,6 +88,7 @@ test "without its folder, no command makes anything or calls a server" {
 
 test "the default folder isn't made either" {
   scenarios.run(main, autostart: false, files: [("order.json", samples.order_json)], () => {
+    main_host().edit_disk(disk => disk.folders.clear())  // A simulated machine comes with `data`.
     command = each("add order.json", "settle 1001 B", "resume", "show 1001")
     before = disk_contents()
     expect run_command(each("", "RETURNS_DIR= ") + command)
@@ -562,7 +563,7 @@ test "without its output, a command still says that the order is saved, and if i
 test "resume doesn't take a missing folder for an empty one" {
   with_desk(() => {
     expect run_command("RETURNS_DIR=elsewhere resume")
-      == failure(2, `"elsewhere": no such file or folder`)
+      == failure(2, `there's no folder of orders at "elsewhere", so check RETURNS_DIR`)
   })
 }
 

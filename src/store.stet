@@ -7,7 +7,20 @@ import ./histories { History }
 import ./orders { Id, Order, Sale }
 
 // `lock_wait` is how long to wait for an order that another run has locked.
-pub data Store { folder: Path, lock_wait: Duration = forever }
+pub type Store { folder: Path, lock_wait: Duration }
+
+pub data MissingFolder { folder: Text }
+
+// The folder is made once, by hand. A new one would know of no returns, so each could be paid
+// again.
+pub fn Store.open(take folder: Path, lock_wait: Duration) -> Store {
+  claim if succeeds {
+    any io.stat(path) returned found { path == result.folder and found?.kind is some(:folder) }
+  }
+
+  if io.stat(folder)?.kind is not some(:folder) { fail MissingFolder { folder: folder.display() } }
+  Store { folder, lock_wait }
+}
 
 pub type Refusal = unknown_order(Id) | id_taken(Id)
 
@@ -47,7 +60,10 @@ pub fn Store.add(self, take order: Order) {
   claim before file_details.make_folder(path, _, _) { path == @order_folder((old order).sale.id) }
 
   id = copy order.sale.id
-  io.make_folders(@order_folder(id))
+  folder = @order_folder(id)
+  file_details.make_folder(folder, 0o777, durable: false) catch io.Error { reason: :exists, .. } {}
+  io.sync_parent(folder)  // Even if it was there, since whoever made it may have been killed.
+
   _lock = @lock(id)
   account = @load(id) catch Refusal(_) { Account.open(order) }
   if account.order != order { fail Refusal.id_taken(id) }

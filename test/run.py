@@ -36,6 +36,13 @@ def refunded(order):
     return dict(totals)
 
 
+def test_no_command_starts_a_folder_of_orders():
+    for arguments in [["add", examples / "order.json"], ["settle", "1001", "B"], ["resume"], ["show", "1001"]]:
+        run = subprocess.run([os.environ["PROGRAM"], *arguments], capture_output=True, text=True)
+        assert run.returncode == 2 and '"data"' in run.stderr and "RETURNS_DIR" in run.stderr, run
+        assert not os.path.exists("data")
+
+
 def test_the_example():
     returns("add", examples / "order.json")
     statement = returns("settle", "1001", "A=43", "B=45")
@@ -102,6 +109,8 @@ def test_a_huge_order(pair_count=10_000, payment_count=100):
     assert returns("resume") == ""
 
 
+test_no_command_starts_a_folder_of_orders()
+os.mkdir("data")
 test_the_example()
 test_a_desk_locks_a_file_that_other_desks_can_open()
 test_a_huge_order()
