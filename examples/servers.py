@@ -1,6 +1,7 @@
 """A stand-in for both the warehouse and the payment server, to try the command against.
 
-Run it as `python3 examples/servers.py PORT`. It has every size but 45, and forgets all when it stops.
+Run it as `python3 examples/servers.py PORT`. Size 45 is sold out, there's no size 4e, and every other
+is in stock. It forgets all when it stops.
 """
 import http.server
 import json
@@ -38,6 +39,8 @@ class Servers(http.server.HTTPServer):
     def reserve(self, request):
         if request["size"] == "45":
             return {"status": "sold_out"}
+        if request["size"] == "4e":
+            return {"status": "no_such_size"}
         self.reservations.append(request)
         return {"status": "reserved", "reference": f"R-{len(self.reservations)}"}
 

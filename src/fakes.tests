@@ -81,6 +81,7 @@ fn Servers.reserve(edit self, request: PeerRequest) -> FakeResponse {
   expect not @reserved.any(earlier => earlier.order == order and earlier.tag == tag)
 
   if @uncounted.has(sku) { return FakeResponse { status: 503 } }
+  if size is "4e" | "4f" { return FakeResponse { body: `{"status": "no_such_size"}` } }
 
   shelf = @stock.find("{sku} {size}") else return FakeResponse { body: `{"status": "sold_out"}` }
   _ = @stock.remove(shelf)

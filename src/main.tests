@@ -424,6 +424,27 @@ test "a server has five seconds to answer" {
   })
 }
 
+// ## Mistyped sizes
+
+test "a mistyped size can be put right, and leaves no trace" {
+  with_desk(() => {
+    expect run_command("settle 1001 A=4e").exit_code == 3
+    scan = each("A=43", "A")
+    run = run_command("settle 1001 {scan}")
+
+    var unmistaken = samples.account()
+    samples.visit(edit unmistaken, scan, :reserved("R-1"))
+    for at, payout in unmistaken.unconfirmed_payouts() { unmistaken.confirm(payout, "re_{at + 1}") }
+    expect run == CommandResult { stdout: statements.statement(unmistaken) }
+
+    if scan == "A" {
+      expect Peers.replacements() == "" and Peers.refunded() == [5_250, 1_750]
+    } else {
+      expect Peers.replacements() == "A.1" and Peers.refunded() == [0, 0]
+    }
+  })
+}
+
 // ## Resuming
 
 test "resume finishes what the servers didn't answer, and then has nothing to do" {
