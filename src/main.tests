@@ -445,6 +445,72 @@ test "a mistyped size can be put right, and leaves no trace" {
   })
 }
 
+table Wanted | scan: Str {
+  refund     | "A"
+  in_stock   | "A=43"
+  sold_out   | "A=45"
+  typo       | "A=4e"
+  other_typo | "A=4f"
+}
+
+// `lost` means that the warehouse acts on the call, but the desk doesn't hear its answer.
+type Line = clear | down | lost
+
+fn Line.response(self) -> scenarios.PeerResponse {
+  match self {
+    :clear => :ok
+    :down => :down
+    :lost => :late(10ms)
+  }
+}
+
+// With nothing wanted, the clerk runs `resume`.
+data Turn { wanted: Wanted?, line: Line }
+type Turns = List<Turn> where it.size <= 8
+type Progress = at_home | unanswered | to_scan_again | settled
+
+test "whatever is scanned or lost, a pair can still be settled, and only once" (turns: Turns) {
+  with_desk(() => {
+    var progress = Progress.at_home, latest: Wanted? = none
+
+    // At last the warehouse is heard, and the customer asks for their money.
+    ending = [Turn { wanted: none, line: :clear }, Turn { wanted: :refund, line: :clear }]
+    for turn in turns + ending {
+      set_peer("warehouse", turn.line.response(), optional: true)
+      run = run_command(
+        if turn.wanted is some(wanted) { "settle 1001 {wanted.scan}" } else { "resume" }
+      )
+      _ = tasks.sleep(1s)
+
+      if turn.wanted is not none and turn.wanted != latest {
+        if progress is :unanswered | :settled {
+          expect run.exit_code == 1
+          continue
+        }
+
+        latest = turn.wanted
+        progress = if latest is some(:refund) { :settled } else { :unanswered }
+      }
+
+      if progress is :unanswered and turn.line is :clear {
+        progress = if latest is some(:typo | :other_typo) { :to_scan_again } else { :settled }
+      }
+
+      expect run.exit_code == if progress is :at_home | :settled { 0 } else { 3 }
+      expect run.stderr.contains("scan A again") == (progress is :to_scan_again)
+      if progress is not :settled { expect Peers.refunded() == [0, 0] }
+    }
+
+    if latest is some(:in_stock) {
+      expect Peers.replacements() == "A.1" and Peers.refunded() == [0, 0]
+    } else {
+      expect Peers.replacements() == "" and Peers.refunded() == [5_250, 1_750]
+    }
+
+    expect_statement_to_be_true()
+  })
+}
+
 // ## Resuming
 
 test "resume finishes what the servers didn't answer, and then has nothing to do" {
