@@ -17,14 +17,11 @@ The spec is a short brief, so each of these was decided here.
    to what each paid.
 5. **What if a card is closed, or a voucher has expired?** The refund stays owed to it, and is tried
    again. It's never moved to another payment, which could then get back more than it paid.
-6. **Should the desk be able to cancel an exchange that the warehouse never answers?** It can't, since
-   the size may have been reserved. The pair waits until the warehouse says reserved or sold out.
-   So a mistyped size can't be corrected: it's refunded if the warehouse calls it sold out, and waits
-   for good if the warehouse refuses it. An answer such as "no such size" would let the desk ask again.
 7. **Are there tax, shipping or a deadline for returns?** No. A price includes any tax.
 
 ## Rules that must always hold
-1. A pair that I return gets me one exchange or one refund, never both, and never two.
+1. A pair that I return gets me one exchange or one refund, never both, and never two, however
+   often its size is corrected and whatever crashes or times out.
 2. No card or voucher gets back more cents than it paid.
 3. Returning my pairs separately refunds the same as returning them together.
 4. I get back what I paid, less the price of what I kept, and a return never leaves me owing money.
@@ -40,11 +37,20 @@ shared, and never rolled back.
 - A missing folder of orders is reported before anything else but a wrong argument. So is a file in
   its place.
 - One bad scan refuses the whole command. A scan that repeats an earlier one is noted and skipped, and
-  one that asks for something else for the same pair is refused.
+  one that asks for something else for the same pair is refused, unless its size was turned down.
+- An exchange that the warehouse hasn't answered can't be canceled, since the size may be reserved.
+- "No such size" makes no settlement, and that call is never made again once its answer is saved.
+  Until the pair is scanned anew, `settle` and `resume` print the statement, name the tag and exit
+  with 3. Once it's settled, the statement shows no trace of the mistake.
+- A size can be corrected as often as it takes. Repeating the one just turned down is noted and
+  skipped, while one from before that is asked for again.
+- Each corrected size has a key of its own: `1001:A.1`, then `1001:A.1:1`, `1001:A.1:2` and so on. The
+  replacement is still `A.1`.
 - An exchange is for the same SKU, at no charge. Any size may be asked for, even the same one.
 - A scan is refused, with exit code 2, if its size has a space at either end, a control character or
   an `=`.
-- A pair that's waiting for the warehouse is priced and listed as kept, and holds up no other return.
+- A pair that's waiting for the warehouse, or to be scanned again, is priced and listed as kept, and
+  holds up no other return.
 - A return can refund 0.00, if the offers that it unwinds are worth as much as the pair.
 - Each payment gets at most one refund for each settlement, and none of 0.00.
 - `settle` also retries its order's unconfirmed calls. Each run tries a call up to three times, for

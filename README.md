@@ -36,7 +36,7 @@ Between what was bought and what's kept, the statement says:
 |-|-|
 | `add FILE` | Adds an order. It's refused unless its payments equal its price. |
 | `settle ORDER PAIRS...` | Takes pairs back, and prints the statement. Give `TAG` for a refund, or `TAG=SIZE` for an exchange. The replacement for `A` is tagged `A.1`, and can be returned in its turn. |
-| `resume` | Makes every order's unconfirmed calls again, and prints those orders' statements. |
+| `resume` | Makes every order's unconfirmed calls again, and prints the statement of each order that was unfinished. |
 | `show ORDER` | Prints the statement. |
 
 Every command is safe to repeat. Orders are kept in the folder `RETURNS_DIR`, or else `data`. Make it
@@ -53,7 +53,11 @@ settled twice, a card overpaid, or a refund called sent that never was.
 | 0 | It's done. |
 | 1 | The order or a scan was refused, and nothing has changed. |
 | 2 | An argument, a setting or a file is at fault. Mend that, and run the command again. |
-| 3 | The return is saved, but a server hasn't confirmed part of it, or `resume` found another desk busy with it. Run `resume` later. |
+| 3 | The return is saved, but isn't finished. If a size doesn't exist, scan the tag that's named again. If a server hasn't confirmed part of it, or `resume` found another desk busy with it, run `resume` later. |
+
+If the warehouse says that there's no such size, as it does here for `A=4e`, nothing is reserved or
+refunded. The pair is listed under "Not settled yet" until it's scanned for another size, or for a
+refund. Only that answer lets a pair be scanned for something else.
 
 ## Orders
 
@@ -75,11 +79,12 @@ Each call is a POST of JSON, with a bearer token and an `Idempotency-Key` header
 
 | Call | Body | Answer, with a 2xx status |
 |-|-|-|
-| `$WAREHOUSE_URL/reservations` | `order`, `sku`, `size`, and the replacement's `tag` | `{"status": "reserved", "reference": "R-1"}` or `{"status": "sold_out"}` |
+| `$WAREHOUSE_URL/reservations` | `order`, `sku`, `size`, and the replacement's `tag` | `{"status": "reserved", "reference": "R-1"}`, `{"status": "sold_out"}` or `{"status": "no_such_size"}` |
 | `$PAYMENTS_URL/refunds` | `order`, `payment`, `cents` | `{"status": "refunded", "reference": "re_1"}` |
 
 **Once a server has given one of these answers to a key, it has to repeat it for good, and do nothing
-more.** That includes `sold_out`. Any other reply, or none, leaves the call unconfirmed.
+more.** That includes `sold_out` and `no_such_size`, which reserve nothing. Any other reply, even a
+422, or none, leaves the call unconfirmed.
 
 ## What's proved, and what's tested
 

@@ -172,14 +172,15 @@ pub spec fn Account.has_taken_back(self, scan: Scan) -> Bool {
 }
 
 spec fn allows(history: History, scan: Scan) -> Bool {
-  (scan.tag.generation == history.exchanges.size and history.state is :kept)
+  (scan.tag.generation == history.exchanges.size and history.state is :kept | :turned_down(_))
     or history.wish(scan.tag.generation) == scan.wish
 }
 
-// Takes a pair back, to be settled later. Returns false if the same scan has been made before, so
+// Takes a pair back, to be settled later. Returns false if this was the pair's latest scan too, so
 // that a command can be repeated when nobody knows how far it got.
 pub fn Account.take_back(edit self, scan: Scan) -> Bool {
-  // A scan is accepted if the customer got that pair, and hasn't asked for anything else for it.
+  // A scan is accepted if the customer got that pair, and hasn't asked for anything else for it
+  // but sizes that were turned down.
   claim succeeds == any pair, bought in @order.sale.pairs {
     bought.tag == scan.tag.original and allows((old @histories)[pair], scan)
   }
@@ -187,19 +188,18 @@ pub fn Account.take_back(edit self, scan: Scan) -> Bool {
   // The scanned pair then waits for what was asked, and no other pair changes.
   claim every pair, bought in @order.sale.pairs {
     if succeeds and result and bought.tag == scan.tag.original {
-      (old @histories)[pair].state is :kept
-        and @histories[pair].state == :waiting(scan.wish)
-        and @histories[pair].exchanges == (old @histories)[pair].exchanges
+      histories.is_handed_back((old @histories)[pair], scan.wish, @histories[pair])
         and @histories[pair].exchanges.size == scan.tag.generation
     } else {
       @histories[pair] == (old @histories)[pair]
     }
   }
 
-  // It's only skipped if it has been made before.
+  // It's skipped just if it repeats the pair's latest scan.
   claim every pair, bought in @order.sale.pairs {
     if succeeds and bought.tag == scan.tag.original {
       @histories[pair].wish(scan.tag.generation) == scan.wish
+        and result == ((old @histories)[pair].wish(scan.tag.generation) != scan.wish)
     }
   }
 
@@ -209,8 +209,10 @@ pub fn Account.take_back(edit self, scan: Scan) -> Bool {
     else fail Refusal.unknown_tag(scan.tag)
   if scan.tag.generation > @histories[pair].generation() { fail Refusal.unknown_tag(scan.tag) }
   if @histories[pair].wish(scan.tag.generation) is some(wish) {
-    if wish != scan.wish { fail Refusal.already_returned(Scan { tag: scan.tag, wish }) }
-    return false
+    if wish == scan.wish { return false }
+    if not @histories[pair].is_turned_down(scan.tag.generation) {
+      fail Refusal.already_returned(Scan { tag: scan.tag, wish })
+    }
   }
 
   @histories[pair].hand_back(scan.wish)
@@ -239,10 +241,21 @@ pub fn Account.settle(edit self, answers: [Answer?]) {
     )
   }
 
+  // There's a new settlement just if a pair has been exchanged or refunded.
+  claim (@settlements == old @settlements) == every pair in 0..@histories.size {
+    @histories[pair].exchanges == (old @histories)[pair].exchanges
+      and @histories[pair].is_refunded() == (old @histories)[pair].is_refunded()
+  }
+
   claim identical(@confirmations, old @confirmations)
 
   settled = settled_histories(@histories, answers, @settlements.size)
-  if settled == @histories { return }
+
+  // If no pair has a new outcome, there are only sizes that were turned down to record.
+  if settled.all(history => history.is_within(@settlements.size)) {
+    @histories = settled
+    return
+  }
 
   before = shares_due(@order, @histories, @settlements.size)
   after = shares_due(@order, settled, @settlements.size + 1)
@@ -310,13 +323,15 @@ pub data Payout { key: Text, order: Text, settlement: Size, payment: Payment, ce
 // The reservation is for this pair's SKU, in the size that was asked for, under the next tag.
 pub spec fn Account.wants(self, pair: Int, wanted: Reservation) -> Bool {
   0 <= pair < @histories.size
-    and @histories[pair].state == :waiting(:exchange(wanted.size))
+    and @histories[pair].state.unanswered() is some(attempt)
+    and wanted.size == attempt.size
     and wanted.order == @order.sale.id
     and wanted.sku == @order.sale.pairs[pair].sku
     and wanted.tag.original == @order.sale.pairs[pair].tag
     and wanted.tag.generation == @histories[pair].exchanges.size + 1
-    and wanted.key
-      == keys.reservation_key(@order.sale.id, wanted.tag.original, wanted.tag.generation)
+    and wanted.key == keys.reservation_key(
+      @order.sale.id, wanted.tag.original, wanted.tag.generation, attempt.corrections,
+    )
 }
 
 pub spec fn Account.awaits(self, wanted: Reservation) -> Bool {
@@ -325,18 +340,18 @@ pub spec fn Account.awaits(self, wanted: Reservation) -> Bool {
 
 // Returns what to ask the warehouse, if this pair is waiting for an exchange.
 pub fn Account.reservation_for(self, pair: Size) -> Reservation? {
-  claim (result is none) == (@histories[pair].state is not :waiting(:exchange(_)))
+  claim (result is none) == (@histories[pair].state is not :waiting(:exchange(_)) | :corrected(_))
   claim if result is some(wanted) { @wants(pair, wanted) }
 
-  :waiting(:exchange(size)) = @histories[pair].state else return none
+  attempt = try @histories[pair].state.unanswered()
   bought = @order.sale.pairs[pair]
   tag = Tag { original: bought.tag, generation: @histories[pair].generation() + 1 }
   Reservation {
-    key: keys.of_reservation(@order.sale.id, tag),
+    key: keys.of_reservation(@order.sale.id, tag, attempt.corrections),
     order: @id(),
     tag,
     sku: bought.sku,
-    size,
+    size: attempt.size,
   }
 }
 
@@ -438,9 +453,27 @@ pub fn Account.confirm(edit self, payout: Payout, take reference: Text) {
 pub fn Account.is_finished(self) -> Bool {
   claim result
     == (not (any payout: Payout { @owes(payout) })
-      and every history in @histories { history.state is not :waiting(_) })
+      and every history in @histories { history.state is :kept | :refunded(_) })
 
-  @unconfirmed_payouts().is_empty() and not @histories.any(history => history.state is :waiting(_))
+  not @needs_a_server() and not @histories.any(history => history.state is :turned_down(_))
+}
+
+// Says whether there's work that `resume` can do without a new scan.
+pub fn Account.needs_a_server(self) -> Bool {
+  not @unconfirmed_payouts().is_empty()
+    or @histories.any(history => history.state is :waiting(_) | :corrected(_))
+}
+
+// Returns the tag of each pair that has to be scanned again, with the size that doesn't exist.
+pub fn Account.turned_down(self) -> List<(Tag, ShoeSize)> {
+  var pairs = List<(Tag, ShoeSize)>()
+  for pair, history in @histories {
+    :turned_down(attempt) = history.state else continue
+    tag = Tag { original: @order.sale.pairs[pair].tag, generation: history.generation() }
+    pairs.push((tag, attempt.size))
+  }
+
+  pairs
 }
 
 // ## What accounts promise

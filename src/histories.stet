@@ -9,13 +9,33 @@ import ./orders { ShoeSize }
 pub type Wish = refund | exchange(ShoeSize)
 
 // What the warehouse says about an exchange.
-pub type Answer = reserved(reservation: Text) | sold_out
+pub type Answer = reserved(reservation: Text) | sold_out | no_such_size
 
 // `settlement` is the position of the settlement that made it, among the order's.
 pub data Exchange { size: ShoeSize, reservation: Text, settlement: Size }
 pub data Refund { wish: Wish, settlement: Size }
 
-pub type State = kept | waiting(Wish) | refunded(Refund)
+// A size that was asked for. `corrections` counts those that were turned down before it.
+pub data Attempt { size: ShoeSize, corrections: Size }
+
+// A corrected size has a case of its own, so that an older build can't read it. That build would
+// drop a new field, and the size would then be asked for under the first size's key.
+pub type State =
+  | kept
+  | waiting(Wish)         // for a refund, or for the first size that was asked for
+  | turned_down(Attempt)  // there's no such size, so the pair has to be scanned again
+  | corrected(Attempt)    // waiting for a later size
+  | refunded(Refund)
+
+// Returns the size that the warehouse has yet to answer for.
+pub fn State.unanswered(self) -> Attempt? {
+  match self {
+    :waiting(:exchange(size)) => Attempt { size, corrections: 0 }
+    :corrected(attempt) => attempt
+    :kept | :waiting(:refund) | :turned_down(_) | :refunded(_) => none
+  }
+}
+
 pub type Outcome = exchanged(Exchange) | refunded(Refund)
 
 // Each earlier generation has an exchange, and `state` is about the latest.
@@ -25,16 +45,35 @@ pub type History { pub readonly exchanges: List<Exchange>, pub readonly state: S
 pub History is Json
 
 // A returned pair has one outcome, which stands for good. So does its wish, which the warehouse may
-// already have acted on.
+// already have acted on, until the warehouse has turned that down. This is about one run, which
+// never hears that answer and then takes a new scan.
 pub spec fn follows(earlier: History, later: History) -> Bool {
   // These two read the fields, so that a slip in `outcome` or `wish` can't hide a second outcome.
   if not earlier.exchanges.is_prefix_of(later.exchanges) { return false }
   if earlier.state is :refunded(_) and later != earlier { return false }
 
+  if later.exchanges.size == earlier.exchanges.size
+      and not tries_in_turn(earlier.state, later.state) {
+    return false
+  }
+
   every generation in 0..=earlier.exchanges.size {
     (earlier.outcome(generation) is none
         or later.outcome(generation) == earlier.outcome(generation))
-      and (earlier.wish(generation) is none or later.wish(generation) == earlier.wish(generation))
+      and (earlier.wish(generation) is none
+        or earlier.is_turned_down(generation)
+        or later.wish(generation) == earlier.wish(generation))
+  }
+}
+
+// A pair tries one size at a time, and never goes back to an attempt that was turned down.
+pub spec fn tries_in_turn(earlier: State, later: State) -> Bool {
+  if later == earlier or later is :refunded(_) { return true }
+  if earlier.unanswered() is some(attempt) { return later == :turned_down(attempt) }
+  :turned_down(last) = earlier else return true
+  match later {
+    :corrected(next) | :turned_down(next) => next.corrections > last.corrections
+    else => later is :waiting(:refund)
   }
 }
 
@@ -43,6 +82,10 @@ pub fn History.new() -> History { History { exchanges: [], state: :kept } }
 pub fn History.generation(self) -> Size { @exchanges.size }
 
 pub fn History.is_refunded(self) -> Bool { @state is :refunded(_) }
+
+pub fn History.is_turned_down(self, generation: Size) -> Bool {
+  generation == @generation() and @state is :turned_down(_)
+}
 
 // Says whether the pair was still paid for after the order's first `count` settlements.
 pub fn History.is_kept_after(self, count: Size) -> Bool {
@@ -55,13 +98,14 @@ pub fn History.outcome(self, generation: Size) -> Outcome? {
   if generation == @generation() and @state is :refunded(refund) { :refunded(refund) } else { none }
 }
 
-// Returns none unless that generation has been handed back.
+// Returns what was last asked for, or none unless that generation has been handed back.
 pub fn History.wish(self, generation: Size) -> Wish? {
   if @exchanges.get(generation) is some(exchange) { return :exchange(exchange.size) }
   if generation > @generation() { return none }
   match @state {
     :kept => none
     :waiting(wish) => wish
+    :turned_down(attempt) | :corrected(attempt) => :exchange(attempt.size)
     :refunded(refund) => refund.wish
   }
 }
@@ -72,45 +116,67 @@ pub fn History.is_within(self, settlement_count: Size) -> Bool {
   @exchanges.all(exchange => exchange.settlement < settlement_count)
 }
 
-// Takes back the pair that the customer has now.
+// Takes back the pair that the customer has now, or takes a new wish for one whose size was turned
+// down.
 pub fn History.hand_back(edit self, wish: Wish) {
-  require @state is :kept
-  claim @state == :waiting(wish) and @exchanges == old @exchanges
+  require @state is :kept | :turned_down(_)
+  claim is_handed_back(old self, wish, self)
 
-  @state = :waiting(wish)
+  @state = if @state is :turned_down(last) and wish is :exchange(size) {
+    :corrected(Attempt { size, corrections: last.corrections + 1 })
+  } else {
+    :waiting(wish)
+  }
+}
+
+// Only a pair that nothing is being done for can start to wait, and it waits for what was asked.
+pub spec fn is_handed_back(earlier: History, wish: Wish, later: History) -> Bool {
+  later.exchanges == earlier.exchanges and match (earlier.state, wish) {
+    (:kept, _) | (:turned_down(_), :refund) => later.state == :waiting(wish)
+    (:turned_down(last), :exchange(size)) => later.state is :corrected(next)
+      and next.size == size
+      and next.corrections == last.corrections + 1
+    else => false
+  }
 }
 
 // Gives a waiting pair its outcome. An exchange goes on waiting if the warehouse hasn't answered,
-// since it may have reserved the size all the same.
+// since it may have reserved the size all the same. A size that doesn't exist gives no outcome.
 pub fn History.settle(edit self, answer: Answer?, settlement: Size) {
   claim @is_refunded() == ((old self).is_refunded() or earns_refund(old @state, answer))
-  claim if old @state is :waiting(:exchange(size)) and answer is some(:reserved(reservation)) {
-    @exchanges == old @exchanges + [Exchange { size, reservation, settlement }] and @state is :kept
+  claim if (old @state).unanswered() is some(attempt) and answer is some(:reserved(reservation)) {
+    @exchanges == old @exchanges + [Exchange { size: attempt.size, reservation, settlement }]
+      and @state is :kept
   } else {
     @exchanges == old @exchanges
   }
 
   claim is_settled_by(old self, answer, settlement, self)
 
-  :waiting(wish) = @state else return
-  if wish is :exchange(size) {
-    if (answer else return) is :reserved(reservation) {
-      @exchanges.push(Exchange { size, reservation, settlement })
-      @state = :kept
-      return
-    }
+  if @state is :waiting(:refund) {
+    @state = :refunded(Refund { wish: :refund, settlement })
+    return
   }
 
-  @state = :refunded(Refund { wish, settlement })
+  attempt = @state.unanswered() else return
+  match answer else return {
+    :reserved(reservation) => {
+      @exchanges.push(Exchange { size: attempt.size, reservation, settlement })
+      @state = :kept
+    }
+    :sold_out => @state = :refunded(Refund { wish: :exchange(attempt.size), settlement })
+    :no_such_size => @state = :turned_down(attempt)
+  }
 }
 
 // A pair is refunded if the customer asked for that, or if the warehouse said that their size is
 // gone.
 pub spec fn earns_refund(state: State, answer: Answer?) -> Bool {
-  state is :waiting(:refund) or (state is :waiting(:exchange(_)) and answer is some(:sold_out))
+  state is :waiting(:refund) or (state.unanswered() is not none and answer is some(:sold_out))
 }
 
-// A pair that can be settled gets just one of the two outcomes, and any other is left alone.
+// A pair that can be settled gets just one of the two outcomes. One whose size doesn't exist is
+// turned down, and any other is left alone.
 pub spec fn is_settled_by(
   earlier: History,
   answer: Answer?,
@@ -120,15 +186,19 @@ pub spec fn is_settled_by(
   if earns_refund(earlier.state, answer) {
     return later.exchanges == earlier.exchanges
       and later.state is :refunded(refund)
-      and earlier.state == :waiting(refund.wish)
+      and earlier.wish(earlier.exchanges.size) == refund.wish
       and refund.settlement == settlement
   }
 
-  if earlier.state is :waiting(:exchange(size)) and answer is some(:reserved(reservation)) {
+  if earlier.state.unanswered() is some(attempt) and answer is some(:no_such_size) {
+    return later.exchanges == earlier.exchanges and later.state == :turned_down(attempt)
+  }
+
+  if earlier.state.unanswered() is some(attempt) and answer is some(:reserved(reservation)) {
     return later.state is :kept
       and later.exchanges.last() is some(exchange)
       and later.exchanges == earlier.exchanges + [exchange]
-      and exchange.size == size
+      and exchange.size == attempt.size
       and exchange.reservation == reservation
       and exchange.settlement == settlement
   }

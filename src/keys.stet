@@ -6,11 +6,13 @@
 import ./orders { Id }
 import ./scans { Tag }
 
-// `replacement` is the tag that the reserved pair will have.
-pub fn of_reservation(order: Id, replacement: Tag) -> Text {
-  claim result == reservation_key(order, replacement.original, replacement.generation)
+// `replacement` is the tag that the reserved pair will have, and `corrections` counts the sizes
+// that have been turned down for it.
+pub fn of_reservation(order: Id, replacement: Tag, corrections: Size) -> Text {
+  claim result == reservation_key(order, replacement.original, replacement.generation, corrections)
 
-  "{order}:{replacement.original}.{replacement.generation}"
+  first = "{order}:{replacement.original}.{replacement.generation}"
+  if corrections == 0 { first } else { "{first}:{corrections}" }
 }
 
 // `settlement` is its position among the order's.
@@ -23,8 +25,10 @@ pub fn of_payout(order: Id, settlement: Size, payment: Id) -> Text {
 // ## What the keys promise
 // An id has no colon or dot, so a key can be taken apart again in only one way.
 
-pub spec fn reservation_key(order: Id, original: Id, generation: Int) -> [u8] {
-  order.bytes + [':'] + (original.bytes + ['.'] + signed_decimal(generation))
+pub spec fn reservation_key(order: Id, original: Id, generation: Int, corrections: Int) -> [u8] {
+  number = signed_decimal(generation)
+  numbers = if corrections == 0 { number } else { number + [':'] + signed_decimal(corrections) }
+  order.bytes + [':'] + (original.bytes + ['.'] + numbers)
 }
 
 pub spec fn payout_key(order: Id, settlement: Int, payment: Id) -> [u8] {
@@ -34,12 +38,14 @@ pub spec fn payout_key(order: Id, settlement: Int, payment: Id) -> [u8] {
 pub proof fn different_reservations_have_different_keys(
   order: Id,
   tag: Tag,
+  corrections: Size,
   other_order: Id,
   other_tag: Tag,
+  other_corrections: Size,
 ) {
-  require reservation_key(order, tag.original, tag.generation)
-    == reservation_key(other_order, other_tag.original, other_tag.generation)
-  claim order == other_order and tag == other_tag
+  require reservation_key(order, tag.original, tag.generation, corrections)
+    == reservation_key(other_order, other_tag.original, other_tag.generation, other_corrections)
+  claim order == other_order and tag == other_tag and corrections == other_corrections
 }
 
 pub proof fn different_payouts_have_different_keys(

@@ -94,7 +94,11 @@ fn settle(returns_desk: Desk, id: Id, scanned: [Scan]) -> u8 {
     exit_code = report(failed, "order {id} is saved, but its statement wasn't printed: {e}")
   }
 
-  if account.is_finished() { return exit_code }
+  for (tag, size) in account.turned_down() {
+    _ = report(exit_code, "order {id} isn't finished: there's no size {size}, so scan {tag} again")
+  }
+
+  if not account.needs_a_server() { return exit_code }
   report(exit_code, "order {id} isn't finished, so run `returns resume` later")
 }
 

@@ -3,7 +3,7 @@
 import printf
 import unicode
 import ./accounts { Account }
-import ./histories { History }
+import ./histories { Attempt, History }
 import ./money
 import ./orders { Pair, Payment }
 import ./pricing { Bill, Offers }
@@ -99,10 +99,12 @@ fn outcomes(pair: Pair, history: History, settlement: Size) -> List<Row> {
 fn waiting(account: Account) -> List<Row> {
   var rows = List<Row>()
   for at, history in account.histories {
-    :waiting(wish) = history.state else continue
-    remark: Text = match wish {
-      :refund => "to be refunded"
-      :exchange(size) => "waiting to hear whether size {size} is in stock"
+    remark: Text = match history.state {
+      :kept | :refunded(_) => continue
+      :waiting(:refund) => "to be refunded"
+      :waiting(:exchange(size)) | :corrected(Attempt { size, .. }) =>
+        "waiting to hear whether size {size} is in stock"
+      :turned_down(attempt) => "there's no size {attempt.size}, so scan this pair again"
     }
 
     rows.push([describe(account.order.sale.pairs[at], history, history.generation()), "", remark])

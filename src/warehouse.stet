@@ -14,13 +14,13 @@ pub fn configured() -> Warehouse {
 
 data Request is Json { order: Text, tag: Text, sku: Text, size: Text }
 
-type Reply = reserved(Reserved) | sold_out
+type Reply = reserved(Reserved) | sold_out | no_such_size
 data Reserved { reference: Text }
 
 Reply is Json { tag = :member("status") }
 
-// Only a reply that says so means that the size is gone. After any failure, even a refusal, the
-// pair may have been reserved by this call or an earlier one.
+// Only a reply that says so means that the size is gone, or doesn't exist. After any failure, even
+// a refusal, the pair may have been reserved by this call or an earlier one.
 pub fn Warehouse.reserve(self, wanted: Reservation) -> Answer {
   claim before calls.post_once(_, _, key, body) {
     key == wanted.key and any request: Request {
@@ -36,6 +36,7 @@ pub fn Warehouse.reserve(self, wanted: Reservation) -> Answer {
     last calls.post_once returned response and match result {
       :reserved(reference) => response.parse_json<Reply>() == :reserved(Reserved { reference })
       :sold_out => response.parse_json<Reply>() is :sold_out
+      :no_such_size => response.parse_json<Reply>() is :no_such_size
     }
   }
 
@@ -46,5 +47,6 @@ pub fn Warehouse.reserve(self, wanted: Reservation) -> Answer {
   match response.parse_json<Reply>() {
     :reserved(reserved) => :reserved(reserved.reference)
     :sold_out => :sold_out
+    :no_such_size => :no_such_size
   }
 }
