@@ -383,6 +383,7 @@ test "a warehouse that gives no answer never causes a refund" {
         Behavior { body: "<html>" },
         Behavior { body: `{"status": "checking"}` },
         Behavior { body: `{"status": "reserved"}` },
+        Behavior { response: :status(422), body: `{"status": "no_such_size"}` },
       ),
     )
     run = run_command("settle 1001 A=43 B")
@@ -436,13 +437,106 @@ test "a mistyped size can be put right, and leaves no trace" {
     samples.visit(edit unmistaken, scan, :reserved("R-1"))
     for at, payout in unmistaken.unconfirmed_payouts() { unmistaken.confirm(payout, "re_{at + 1}") }
     expect run == CommandResult { stdout: statements.statement(unmistaken) }
-
-    if scan == "A" {
-      expect Peers.replacements() == "" and Peers.refunded() == [5_250, 1_750]
-    } else {
-      expect Peers.replacements() == "A.1" and Peers.refunded() == [0, 0]
-    }
+    expect_one_outcome(scan)
   })
+}
+
+const scan_again = "returns: order 1001 isn't finished: there's no size 4e, so scan A again\n"
+
+test "a size that doesn't exist settles nothing, and is asked for only once" {
+  with_desk(() => {
+    run = run_command("settle 1001 A=4e")
+    shown = run_command("show 1001")
+    expect run == CommandResult { exit_code: 3, stdout: shown.stdout, stderr: scan_again }
+    expect shown.exit_code == 0 and not shown.stdout.contains("Settlement")
+    expect shown.stdout.ends_with("  there's no size 4e, so scan this pair again\n")
+
+    expect run_command("resume") == run
+    expect run_command("settle 1001 A=4e")
+      == CommandResult { ..run, stderr: "returns: A has already been handed back\n" + scan_again }
+    expect Peers.calls == 1
+  })
+}
+
+test "a size that doesn't exist holds up no other scan, and hides no refund that's owed" {
+  with_desk(() => {
+    Peers.decline("gift-77")
+    run = run_command("settle 1001 A=4e B=42 C")
+    expect Peers.replacements() == "B.1" and Peers.refunded() == [3_000, 0]
+    expect run.exit_code == 3
+    expect run.stderr.ends_with(
+      scan_again + "returns: order 1001 isn't finished, so run `returns resume` later\n"
+    )
+
+    Peers.recover()
+    expect run_command("resume").stderr == scan_again and Peers.refunded() == [3_000, 1_000]
+  })
+}
+
+test "every pair that has to be scanned again is named by the tag that it has now" {
+  with_desk(() => {
+    expect run_command("settle 1001 B=42").exit_code == 0
+    expect run_command("settle 1001 A=4e B.1=4f").stderr
+      == scan_again + "returns: order 1001 isn't finished: there's no size 4f, so scan B.1 again\n"
+    expect run_command(each("settle 1001 B", "settle 1001 A.1", "settle 1001 B.2")).exit_code == 1
+  })
+}
+
+test "each size is asked for under a new key, and a replacement starts again from the first" {
+  with_desk(() => {
+    for scan in ["A=4e", "A=4f", "A=4f", "A=4e", "A=43", "A.1=4e", "A.1=44"] {
+      _ = run_command("settle 1001 {scan}")
+    }
+
+    expect Peers.answered.keys().join(" ").replace("warehouse ", "")
+      == "1001:A.1 1001:A.1:1 1001:A.1:2 1001:A.1:3 1001:A.2 1001:A.2:1"
+    expect Peers.calls == 6 and Peers.replacements() == "A.1 A.2" and Peers.refunded() == [0, 0]
+  })
+}
+
+test "whatever fails, a mistyped size can be put right afterward" {
+  with_desk(() => {
+    _ = simulate(() => run_command("settle 1001 A=4e"))
+    _ = run_command("resume")
+    expect Peers.refunded() == [0, 0]
+
+    expect run_command("settle 1001 A=43").exit_code == 0
+    expect Peers.replacements() == "A.1" and Peers.refunded() == [0, 0]
+    expect_statement_to_be_true()
+  })
+}
+
+test "whatever fails, a customer who corrects a size and then changes their mind gets only one" {
+  with_desk(() => {
+    expect run_command("settle 1001 A=4e").exit_code == 3
+    (first, second) = each(("A=43", "A"), ("A", "A=43"))
+    _ = simulate(() => run_command("settle 1001 {first}"))
+    run = run_command("settle 1001 {second}")
+    expect run.exit_code is 0 | 1 and run_command("resume").exit_code == 0
+    expect_one_outcome(if run.exit_code == 0 { second } else { first })
+  })
+}
+
+test "of two desks that put a size right at once, one is refused" {
+  with_desk(() => {
+    expect run_command("settle 1001 A=4e").exit_code == 3
+    scanned = each(["A=43", "A"], ["A", "A=43"], ["A=43", "A=44"])
+    runs = simulate(only: [], () => tasks.map(scanned, scan => run_command("settle 1001 {scan}")))
+    expect runs.map(run => run.exit_code).sorted() == [0, 1]
+    expect_one_outcome(scanned[if runs[0].exit_code == 0 { 0 } else { 1 }])
+  })
+}
+
+// Checks that pair A got what this scan asked for, and nothing else.
+fn expect_one_outcome(scan: Str) {
+  if scan.cut('=').1 is some(size) {
+    expect Peers.reserved == [fakes.Reserved { order: "1001", tag: "A.1", size }]
+    expect Peers.refunded() == [0, 0]
+  } else {
+    expect Peers.reserved.is_empty() and Peers.refunded() == [5_250, 1_750]
+  }
+
+  expect_statement_to_be_true()
 }
 
 table Wanted | scan: Str {
@@ -501,13 +595,7 @@ test "whatever is scanned or lost, a pair can still be settled, and only once" (
       if progress is not :settled { expect Peers.refunded() == [0, 0] }
     }
 
-    if latest is some(:in_stock) {
-      expect Peers.replacements() == "A.1" and Peers.refunded() == [0, 0]
-    } else {
-      expect Peers.replacements() == "" and Peers.refunded() == [5_250, 1_750]
-    }
-
-    expect_statement_to_be_true()
+    expect_one_outcome(if latest is some(:in_stock) { "A=43" } else { "A" })
   })
 }
 

@@ -11,13 +11,21 @@ import ./statements
 // Few positions and generations, so that steps often name the same pair.
 type Position = Int where 0 <= it <= 4
 type Generation = Int where 0 <= it <= 2
-type Stock = in_stock | gone | no_answer
-type Step = hand_back(Position, Generation, wants_exchange: Bool) | settle(Stock)
+type Stock = in_stock | gone | unknown_size | no_answer
+type Request = money_back | smaller | larger
+type Step = hand_back(Position, Generation, Request) | settle(Stock)
+
+table wish_for(request: Request) -> Wish {
+  :money_back => :refund
+  :smaller    => :exchange("40")
+  :larger     => :exchange("42")
+}
 
 fn Stock.answer(self, reference: Str) -> Answer? {
   match self {
     :in_stock => :reserved(reference)
     :gone => :sold_out
+    :unknown_size => :no_such_size
     :no_answer => none
   }
 }
@@ -124,34 +132,41 @@ fn expect_to_add_up(statement: Str) {
 
 test "an account agrees with the model after every step" (shop: Shop, steps: List<Step>) {
   var account = Account.open(shop.order())
-  var generations = [0; 5], waiting = Map<Int, Bool>(), refunded = Set<Int>()
+  var generations = [0; 5], refunded = Set<Int>()
+  var waiting = Map<Int, Request>(), turned_down = Map<Int, Request>()
   for step in steps {
     match step {
-      :hand_back(position, generation, wants_exchange) => {
-        wish: Wish = if wants_exchange { :exchange("42") } else { :refund }
-        scan = Scan { tag: Tag { original: "{position}", generation }, wish }
-        is_owned = generation == generations[position]
+      :hand_back(position, generation, request) => {
+        scan = Scan { tag: Tag { original: "{position}", generation }, wish: wish_for(request) }
+        is_new = generation == generations[position]
           and not waiting.has(position)
           and not refunded.has(position)
+          and turned_down.get(position) != request
         was_taken = account.take_back(scan) catch _ { false }
-        expect was_taken == is_owned
-        if is_owned { waiting[position] = wants_exchange }
+        expect was_taken == is_new
+        if is_new {
+          waiting[position] = request
+          _ = turned_down.swap_remove(position)
+        }
       }
       :settle(stock) => {
         account.settle(List.filled(5, stock.answer("R")))
-        for position, wants_exchange in waiting {
-          if not wants_exchange or stock is :gone {
+        for position, request in waiting {
+          if request is :money_back or stock is :gone {
             refunded.add(position)
           } else if stock is :in_stock {
             generations[position] += 1
+          } else if stock is :unknown_size {
+            turned_down[position] = request
           }
         }
 
-        waiting.retain((_, wants_exchange) => wants_exchange and stock is :no_answer)
+        waiting.retain((_, request) => request is not :money_back and stock is :no_answer)
       }
     }
 
     expect (got_back(account, 0), got_back(account, 1)) == shop.due(refunded)
+    expect account.turned_down().size == turned_down.size
     expect_to_add_up(statements.statement(account))
   }
 }
@@ -177,6 +192,7 @@ data Shoe {
   position: Int,
   sizes: List<Text> = ["41"],  // of the pair that was bought, and then of each replacement
   wish: Wish? = none,          // if it's waiting at the desk
+  mistyped: Text? = none,      // if it has to be scanned again
 }
 
 fn Shoe.tag(self) -> Text {
@@ -260,6 +276,10 @@ fn Diary.settle(edit self, answer: Answer?) {
         lines.push("{label}|exchanged for size {size}: tag {shoe.tag()}, reservation {reference}")
         shoe.wish = none
       }
+      (some(:exchange(size)), some(:no_such_size)) => {
+        shoe.mistyped = size
+        shoe.wish = none
+      }
       else => {}
     }
   }
@@ -289,8 +309,15 @@ fn Diary.settle(edit self, answer: Answer?) {
 
 fn Diary.lines(self) -> List<Text> {
   var lines = copy @past
-  if @shoes.any(shoe => shoe.wish is not none) { lines.push("Not settled yet") }
+  if @shoes.any(shoe => shoe.wish is not none or shoe.mistyped is not none) {
+    lines.push("Not settled yet")
+  }
+
   for shoe in @shoes {
+    if shoe.mistyped is some(size) {
+      lines.push("{shoe.label()}|there's no size {size}, so scan this pair again")
+    }
+
     match shoe.wish else continue {
       :refund => lines.push("{shoe.label()}|to be refunded")
       :exchange(size) =>
@@ -325,6 +352,7 @@ test "every line of a statement tells what happened" (shop: Shop, visits: List<V
       tag = Tag { original: "{shoe.position}", generation: shoe.sizes.size - 1 }
       expect account.take_back(Scan { tag, wish })
       shoe.wish = wish
+      shoe.mistyped = none
     }
 
     if visit.stock is some(stock) {

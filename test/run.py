@@ -53,6 +53,14 @@ def test_the_example():
     assert returns("resume") == ""
 
 
+def test_a_mistyped_size():
+    run = subprocess.run([os.environ["PROGRAM"], "settle", "1001", "C=4e"], capture_output=True, text=True)
+    assert run.returncode == 3 and "scan C again" in run.stderr, run
+    assert "4e" not in returns("settle", "1001", "C=43")
+    assert servers.reservations[1:] == [{"order": "1001", "tag": "C.1", "sku": "SANDAL", "size": "43"}]
+    assert refunded("1001") == {"visa-4242": 3750, "gift-77": 1250}
+
+
 def is_locked(path):
     with path.open("r+") as file:
         try:
@@ -95,8 +103,12 @@ def test_a_huge_order(pair_count=10_000, payment_count=100):
     }))
     returns("add", "huge.json")
 
-    # A fifth of the pairs are exchanged. Then eight desks take everything back at the same time.
+    # A fifth of the pairs are exchanged, at the second try. Then eight desks take everything back at
+    # the same time.
     exchanged = range(0, pair_count, 5)
+    command = [os.environ["PROGRAM"], "settle", "huge", *[f"T{i}=4e" for i in exchanged]]
+    run = subprocess.run(command, capture_output=True, text=True)
+    assert run.returncode == 3 and run.stderr.count("there's no size 4e") == len(exchanged)
     returns("settle", "huge", *[f"T{i}=43" for i in exchanged])
     tags = [f"T{i}.1" if i in exchanged else f"T{i}" for i in range(pair_count)]
     desks = [
@@ -112,5 +124,6 @@ def test_a_huge_order(pair_count=10_000, payment_count=100):
 test_no_command_starts_a_folder_of_orders()
 os.mkdir("data")
 test_the_example()
+test_a_mistyped_size()
 test_a_desk_locks_a_file_that_other_desks_can_open()
 test_a_huge_order()
