@@ -216,7 +216,7 @@ test "one bad scan stops them all" {
     expect run_command("settle 1001 B D")
       == failure(1, "nothing was taken back: this order has no pair with the tag D")
     expect run_command("settle 1001 B B=42")
-      == failure(1, "nothing was taken back: B has already been handed back for a refund")
+      == failure(1, "nothing was taken back: B is scanned twice, for different things")
     expect run_command("settle 1002 B") == failure(1, "there's no order 1002")
     expect run_command(
       each("settle 1001", "settle 1001 B A=", "PAYMENTS_URL= settle 1001 B")
@@ -338,6 +338,16 @@ test "a size that's gone is refunded, and isn't reserved once it's back" {
     Peers.restock("LOAFER 45")
     expect run_command("settle 1001 B=45").stdout == run.stdout
     expect Peers.replacements() == "" and Peers.refunded() == [3_750, 1_250]
+  })
+}
+
+test "a pair that was refunded as sold out isn't said to have been exchanged" {
+  with_desk(() => {
+    expect run_command("settle 1001 B=45").exit_code == 0
+    expect run_command(each("settle 1001 B", "settle 1001 B=42")) == failure(
+      1,
+      "nothing was taken back: B has already been handed back for a refund, as size 45 is sold out",
+    )
   })
 }
 
