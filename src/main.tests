@@ -609,6 +609,46 @@ test "whatever is scanned or lost, a pair can still be settled, and only once" (
   })
 }
 
+// ## Refusals
+
+type Wishes = List<Wanted> where 1 <= it.size <= 3
+
+test "a refused command says one thing, which is true, and changes nothing" (wishes: Wishes) {
+  with_desk(() => {
+    earlier = each<Wanted?>(none, :refund, :in_stock, :sold_out, :typo)
+    if earlier is some(wanted) { _ = run_command("settle 1001 {wanted.scan}") }
+
+    var scanned = wishes.map(wanted => wanted.scan).join(" "), reasons = List<Text>()
+    if each(false, true) {
+      scanned.add(" D")
+      reasons.push("this order has no pair with the tag D")
+    }
+
+    if wishes.any(wanted => wanted != wishes[0]) {
+      reasons.push("A is scanned twice, for different things")
+    }
+
+    if wishes.any(wanted => wanted != earlier) {
+      handed_back = "A has already been handed back"
+      match earlier {
+        some(:refund) => reasons.push("{handed_back} for a refund")
+        some(:in_stock) => reasons.push("{handed_back} in exchange for size 43")
+        some(:sold_out) => reasons.push("{handed_back} for a refund, as size 45 is sold out")
+        else => {}
+      }
+    }
+
+    before = (read_file(account_file), Peers.calls)
+    run = run_command("settle 1001 {scanned}")
+    if reasons.is_empty() {
+      expect run.exit_code == if wishes[0] is :typo | :other_typo { 3 } else { 0 }
+    } else {
+      expect reasons.map(reason => failure(1, "nothing was taken back: {reason}")).has(run)
+      expect (read_file(account_file), Peers.calls) == before
+    }
+  })
+}
+
 // ## Resuming
 
 test "resume finishes what the servers didn't answer, and then has nothing to do" {
