@@ -38,6 +38,7 @@ shared, and never rolled back.
   its place.
 - One bad scan refuses the whole command. A scan that repeats an earlier one is noted and skipped, and
   one that asks for something else for the same pair is refused, unless its size was turned down.
+  Two scans of a pair in one command always have to agree. A refused command gives just its reason.
 - An exchange that the warehouse hasn't answered can't be canceled, since the size may be reserved.
 - "No such size" makes no settlement, and that call is never made again once its answer is saved.
   Until the pair is scanned anew, `settle` and `resume` print the statement, name the tag and exit

@@ -84,16 +84,23 @@ spec fn due_after(order: Order, pairs: [History], count: Size) -> Int {
   order.paid.sum() - pricing.cost(order.prices, kept, order.sale.offers)
 }
 
-pub type Refusal = unknown_tag(Tag) | already_returned(Scan)
+pub type Refusal =
+  | unknown_tag(Tag)
+  | scanned_twice(Tag)
+  | already_returned(Scan)
+  | already_sold_out(Tag, ShoeSize)
 
 pub Refusal is Shown {
   fn text(self) -> Text {
     match self {
       :unknown_tag(tag) => "this order has no pair with the tag {tag}"
+      :scanned_twice(tag) => "{tag} is scanned twice, for different things"
       :already_returned(earlier) => match earlier.wish {
         :refund => "{earlier.tag} has already been handed back for a refund"
         :exchange(size) => "{earlier.tag} has already been handed back in exchange for size {size}"
       }
+      :already_sold_out(tag, size) =>
+        "{tag} has already been handed back for a refund, as size {size} is sold out"
     }
   }
 }
@@ -210,6 +217,11 @@ pub fn Account.take_back(edit self, scan: Scan) -> Bool {
   if scan.tag.generation > @histories[pair].generation() { fail Refusal.unknown_tag(scan.tag) }
   if @histories[pair].wish(scan.tag.generation) is some(wish) {
     if wish == scan.wish { return false }
+    if wish is :exchange(size)
+        and @histories[pair].outcome(scan.tag.generation) is some(:refunded(_)) {
+      fail Refusal.already_sold_out(scan.tag, size)
+    }
+
     if not @histories[pair].is_turned_down(scan.tag.generation) {
       fail Refusal.already_returned(Scan { tag: scan.tag, wish })
     }

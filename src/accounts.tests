@@ -33,11 +33,18 @@ test "an exchange that's unanswered holds up no other return" {
 
 test "the same scan again changes nothing, and a different one is refused" {
   var account = samples.account()
-  visit(edit account, "A=43 B", each<Answer?>(none, :sold_out, :reserved("R-1")))
+  answer = each<Answer?>(none, :sold_out, :reserved("R-1"))
+  visit(edit account, "A=43 B", answer)
   before = copy account
 
   expect not account.take_back(scan_of(each("A=43", "B")))
-  expect account.take_back(scan_of(each("A", "A=44"))) fails :already_returned(_)
+  other = scan_of(each("A", "A=44"))
+  if answer is some(:sold_out) {
+    expect account.take_back(other) fails :already_sold_out(_, "43")
+  } else {
+    expect account.take_back(other) fails :already_returned(_)
+  }
+
   expect account.take_back(scan_of("B=42")) fails :already_returned(_)
   expect account == before
 }

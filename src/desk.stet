@@ -3,10 +3,10 @@
 // Each call is saved before it's made, and has the same idempotency key in every run. So after any
 // failure, the next run can make every unanswered call again.
 import ./accounts { Account, Payout, Reservation }
-import ./histories { Answer }
+import ./histories { Answer, Wish }
 import ./orders { Id }
 import ./payments { Payments }
-import ./scans { Scan }
+import ./scans { Scan, Tag }
 import ./store { Store }
 import ./warehouse { Warehouse }
 
@@ -70,13 +70,21 @@ pub fn Desk.settle(self, id: Id, scanned: [Scan]) -> Account {
 
   _lock = @store.lock(id)
   var account = @store.load(id)
+  var wishes = Map<Tag, Wish>(), repeated = List<Tag>()
   for at, scan in scanned {
     invariant every done in 0..at { account.has_taken_back(scanned[done]) }
 
-    if not account.take_back(scan) { Log.line("returns: {scan.tag} has already been handed back") }
+    if wishes.get_or_insert(scan.tag, scan.wish) != scan.wish {
+      fail accounts.Refusal.scanned_twice(scan.tag)
+    }
+
+    if not account.take_back(scan) { repeated.push(scan.tag) }
   }
 
+  // A scan may repeat one in this same command, which isn't handed back until it's saved.
   @store.save(account)
+  for tag in repeated { Log.line("returns: {tag} has already been handed back") }
+
   answers = @ask_warehouse(account)
   account.settle(answers)
   @store.save(account)

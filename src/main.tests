@@ -213,7 +213,7 @@ test "a pair that's scanned again isn't refunded again, even if its order is add
 test "one bad scan stops them all" {
   with_desk(() => {
     before = read_file(account_file)
-    expect run_command("settle 1001 B D")
+    expect run_command(each("settle 1001 B D", "settle 1001 B B D"))
       == failure(1, "nothing was taken back: this order has no pair with the tag D")
     expect run_command("settle 1001 B B=42")
       == failure(1, "nothing was taken back: B is scanned twice, for different things")
