@@ -121,6 +121,22 @@ test "an order that doesn't add up, or can't be read, isn't added" {
   })
 }
 
+test "an order id, a tag or a payment id can have 64 characters, and no more" {
+  with_empty_desk(() => {
+    id = "x".repeat(each(64, 65, 250))
+    replace_in_file("order.json", each(`"1001"`, `"C"`, `"gift-77"`), "\"{id}\"")
+    before = disk_contents()
+    run = run_command("add order.json")
+    if id.size == 64 {
+      expect run.exit_code == 0
+    } else {
+      limit = "an order id, a tag or a payment id can have at most 64 characters"
+      expect run == failure(1, "can't add the order: {limit}, and {id} has {id.size}")
+      expect disk_contents() == before
+    }
+  })
+}
+
 test "an order can be added again, but not replaced" {
   with_desk(() => {
     expect run_command("add order.json").exit_code == 0
