@@ -3,7 +3,7 @@
 //
 // A key is made only of things that never change. Saved accounts and the servers both remember
 // them, so a key that's spelled differently would have its call carried out again.
-import ./orders { Id }
+import ./orders { Id, Sale }
 import ./scans { Tag }
 
 // `replacement` is the tag that the reserved pair will have, and `corrections` counts the sizes
@@ -33,6 +33,21 @@ pub spec fn reservation_key(order: Id, original: Id, generation: Int, correction
 
 pub spec fn payout_key(order: Id, settlement: Int, payment: Id) -> [u8] {
   order.bytes + [':'] + (signed_decimal(settlement + 1) + [':'] + payment.bytes)
+}
+
+// Both servers take keys of up to this many characters.
+const max_size = 255
+
+// However many returns, exchanges and corrections the order has, the servers take all its keys.
+pub spec fn all_fit(sale: Sale) -> Bool {
+  every one: Size {
+    every other: Size {
+      (every pair in sale.pairs {
+        reservation_key(sale.id, pair.tag, one, other).size <= max_size
+      })
+        and every payment in sale.payments { payout_key(sale.id, one, payment.id).size <= max_size }
+    }
+  }
 }
 
 pub proof fn different_reservations_have_different_keys(

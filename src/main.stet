@@ -8,6 +8,7 @@ import settings
 import system
 import ./accounts { Account }
 import ./desk { Desk }
+import ./keys
 import ./orders { Id, Order, Sale }
 import ./payments { Payments }
 import ./scans { Scan }
@@ -44,6 +45,9 @@ claim never uses files except [
 
 // No command starts a new folder of orders. The only folder that's made is an order's own.
 claim never uses file_details.make_folder except [Store.add]
+
+// No order is added if a server could refuse one of its keys as too long.
+claim before Store.add(_, order) { keys.all_fit(order.sale) }
 
 // An order is locked before it's saved. That the lock is still held then is only tested.
 claim before Store.save(_, saving) { Store.lock(_, saving.order.sale.id) returned _ }
