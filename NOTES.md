@@ -60,7 +60,8 @@ shared, and never rolled back.
 - Adding the same order again changes nothing, and a different order with the same id is refused. So
   is one that lists a saving without reaching its minimum, or that has an unknown field. An order
   counts as different if its payments, or pairs of the same price, are listed in another order.
-- Ids and tags are ASCII letters, digits, - and _, and their case matters.
+- Ids and tags are ASCII letters, digits, - and _, and their case matters. `add` refuses one of over
+  64 characters, even in an order that's already on file. Such an order still loads and settles.
 - An order's amounts may add up to 2^53 - 1 cents, the most that every JSON reader carries exactly.
 - A damaged order is reported and never overwritten. That includes one with a confirmation for a
   refund that it doesn't have.

@@ -62,7 +62,8 @@ refund. Only that answer lets a pair be scanned for something else.
 ## Orders
 
 [examples/order.json](examples/order.json) shows the format. Amounts are whole cents, and each pair
-has a tag of its own. The offers are optional, and each applies to what the one before leaves to pay:
+has a tag of its own. The order's id, its tags and its payments' ids can have up to 64 characters.
+The offers are optional, and each applies to what the one before leaves to pay:
 
 1. `second_pair_percent` comes off every second pair, counting from the dearest.
 2. `percent_off` comes off the total. Both percentages round to the nearest cent, a half in the
@@ -75,7 +76,8 @@ The first payment gets its proportion of that, rounded down, and the others shar
 
 ## The servers
 
-Each call is a POST of JSON, with a bearer token and an `Idempotency-Key` header.
+Each call is a POST of JSON, with a bearer token and an `Idempotency-Key` header. Both servers have
+to take keys of up to 255 characters.
 
 | Call | Body | Answer, with a 2xx status |
 |-|-|-|

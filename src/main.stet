@@ -81,7 +81,10 @@ data BadOrder { reason: Text }
 
 fn add(orders_store: Store, file: Path) {
   contents = io.read(file)
-  order = Order.of(json.decode_strict<Sale>(contents)) catch e { fail BadOrder { reason: "{e}" } }
+  order = Order.of_new(json.decode_strict<Sale>(contents)) catch e {
+    fail BadOrder { reason: "{e}" }
+  }
+
   id = copy order.sale.id
   orders_store.add(order)
   io.write_stdout("Order {id} is on file.\n")

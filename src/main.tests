@@ -137,6 +137,35 @@ test "an order id, a tag or a payment id can have 64 characters, and no more" {
   })
 }
 
+test "an order that was saved with a longer id can still be shown" {
+  with_empty_desk(() => {
+    id = "x".repeat(65)
+    write_file(
+      "data/{id}/account.json",
+      `{"sale":{"id":"`
+        + id
+        + `","customer":"Ann Lee","pairs":[{"tag":"A","sku":"TRAIL",`
+        + `"name":"Trail Runner","size":"42","cents":10000}],"offers":{"second_pair_percent":0,`
+        + `"percent_off":0},"payments":[{"id":"visa","kind":"card","cents":10000}]},"histories":`
+        + `[{"exchanges":[],"state":{"waiting":{"exchange":"4e"}}}],"settlements":[],`
+        + `"confirmations":{}}`,
+    )
+    statement = """
+      Order {id} for Ann Lee
+
+      Bought
+        A Trail Runner, size 42  100.00
+        Paid                     100.00
+          by card visa           100.00
+
+      Not settled yet
+        A Trail Runner, size 42          waiting to hear whether size 4e is in stock
+
+      """
+    expect run_command("show {id}") == CommandResult { stdout: statement }
+  })
+}
+
 test "an order can be added again, but not replaced" {
   with_desk(() => {
     expect run_command("add order.json").exit_code == 0

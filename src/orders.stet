@@ -10,6 +10,10 @@ pub fn is_id(text: Str) -> Bool {
   not text.is_empty() and text.bytes.all(c => c.is_letter() or c.is_digit() or c is '-' | '_')
 }
 
+// This keeps every key short enough for the servers. Orders that were saved before there was a
+// limit may have longer ids.
+const max_new_id_size = 64
+
 // A size as the warehouse spells it, such as 42 or 9.5W.
 pub type ShoeSize = Text where not it.is_blank(), "can't be blank"
 
@@ -31,6 +35,7 @@ pub data Sale {
 pub Sale is Json
 
 pub type Problem =
+  | long_id(Id)
   | no_pairs
   | repeated_tag(Id)
   | repeated_payment(Id)
@@ -41,6 +46,7 @@ pub type Problem =
 pub Problem is Shown {
   fn text(self) -> Text {
     match self {
+      :long_id(id) => "an order id, a tag or a payment id can have at most {max_new_id_size} characters, and {id} has {id.size}"
       :no_pairs => "it has no pairs"
       :repeated_tag(tag) => "two pairs have the tag {tag}"
       :repeated_payment(id) => "two payments have the id {id}"
@@ -65,6 +71,18 @@ pub type Order {
   // A tag names one pair, and an id names one payment.
   claim @sale.pairs.all_distinct(pair => pair.tag)
   claim @sale.payments.all_distinct(payment => payment.id)
+
+// Checks a sale that's about to be added.
+pub fn Order.of_new(take sale: Sale) -> Order {
+  check_size(sale.id)
+  for pair in sale.pairs { check_size(pair.tag) }
+  for payment in sale.payments { check_size(payment.id) }
+  Order.of(sale)
+}
+
+fn check_size(id: Id) {
+  if id.size > max_new_id_size { fail Problem.long_id(id) }
+}
 
 pub fn Order.of(take sale: Sale) -> Order {
   // Only the order of the pairs changes.

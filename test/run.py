@@ -61,6 +61,29 @@ def test_a_mistyped_size():
     assert refunded("1001") == {"visa-4242": 3750, "gift-77": 1250}
 
 
+# This is how a build saved it before ids had a limit, or a size could be put right.
+def test_an_old_order_with_long_ids():
+    order, tag, payment = "x" * 65, "T" * 65, "p" * 65
+    pathlib.Path("data", order).mkdir()
+    pathlib.Path("data", order, "account.json").write_text(json.dumps({
+        "sale": {
+            "id": order,
+            "customer": "Ann Lee",
+            "pairs": [{"tag": tag, "sku": "TRAIL", "name": "Trail Runner", "size": "42", "cents": 10000}],
+            "offers": {"second_pair_percent": 0, "percent_off": 0},
+            "payments": [{"id": payment, "kind": "card", "cents": 10000}],
+        },
+        "histories": [{"exchanges": [], "state": {"waiting": {"exchange": "4e"}}}],
+        "settlements": [],
+        "confirmations": {},
+    }))
+    run = subprocess.run([os.environ["PROGRAM"], "resume"], capture_output=True, text=True)
+    assert run.returncode == 3 and f"scan {tag} again" in run.stderr, run
+    assert servers.answers["/reservations", f"{order}:{tag}.1"] == {"status": "no_such_size"}
+    returns("settle", order, tag)
+    assert refunded(order) == {payment: 10000}
+
+
 def is_locked(path):
     with path.open("r+") as file:
         try:
@@ -125,5 +148,6 @@ test_no_command_starts_a_folder_of_orders()
 os.mkdir("data")
 test_the_example()
 test_a_mistyped_size()
+test_an_old_order_with_long_ids()
 test_a_desk_locks_a_file_that_other_desks_can_open()
 test_a_huge_order()
