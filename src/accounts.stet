@@ -178,6 +178,18 @@ pub spec fn Account.has_taken_back(self, scan: Scan) -> Bool {
   }
 }
 
+// Each pair has been handed back at most once, and nothing has been settled.
+pub spec fn has_only_taken_back(earlier: Account, later: Account) -> Bool {
+  later.order == earlier.order
+    and later.settlements == earlier.settlements
+    and identical(later.confirmations, earlier.confirmations)
+    and every pair, history in later.histories {
+      history == earlier.histories[pair]
+        or (history.wish(history.exchanges.size) is some(wish)
+          and histories.is_handed_back(earlier.histories[pair], wish, history))
+    }
+}
+
 spec fn allows(history: History, scan: Scan) -> Bool {
   (scan.tag.generation == history.exchanges.size and history.state is :kept | :turned_down(_))
     or history.wish(scan.tag.generation) == scan.wish

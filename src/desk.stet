@@ -70,9 +70,12 @@ pub fn Desk.settle(self, id: Id, scanned: [Scan]) -> Account {
 
   _lock = @store.lock(id)
   var account = @store.load(id)
+  spec loaded = account
   var wishes = Map<Tag, Wish>(), repeated = List<Tag>()
   for at, scan in scanned {
     invariant every done in 0..at { account.has_taken_back(scanned[done]) }
+    invariant every done in 0..at { wishes.get(scanned[done].tag) == scanned[done].wish }
+    invariant accounts.has_only_taken_back(loaded, account)
 
     if wishes.get_or_insert(scan.tag, scan.wish) != scan.wish {
       fail accounts.Refusal.scanned_twice(scan.tag)
