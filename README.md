@@ -92,31 +92,39 @@ more.** That includes `sold_out` and `no_such_size`, which reserve nothing. Any 
 
 These are proved of the desk's record of an order, for any prices, offers, payments and returns:
 
-- A scan is accepted if the customer got that pair and hasn't asked for anything else for it, and is
-  refused otherwise. It changes that pair and no other.
+- A scan is accepted if the customer got that pair and hasn't asked for anything else for it, apart
+  from sizes that were turned down. Any other is refused. A scan changes that pair and no other.
 - A returned pair has at most one outcome, an exchange or a refund, and that never changes.
+- A size is turned down only if the reply to its own reservation was read as "no such size". That
+  refunds nothing, and makes no settlement.
 - No card or voucher is allotted more than it paid.
 - Each is allotted the same, whether the pairs came back together or separately.
 - The refunds add up to what was paid, less the price of what's kept. Keeping fewer pairs never costs
   more, so a return never leaves the customer owing money.
 - Each settlement allots a payment just what that settlement's returns add to its share.
 - A pair that's handed back for an exchange is refunded only if the reply to its own reservation was
-  read as "sold out".
+  read as "sold out", or if its size was turned down and it was then scanned for a refund.
 - A refund is marked as sent only after the reply to its own call was read as "refunded". That mark
   stays.
 
 These are proved of what's sent:
 
 - A server is only asked for work that has been saved and is unfinished. So a pair that's been
-  refunded is never reserved, and a refund whose confirmation was saved is never sent again.
+  refunded is never reserved, and a call whose answer was saved is never made again.
+- A pair waits for one size at a time. It isn't given up, for another size or for a refund, until the
+  warehouse has answered that very call.
 - A refund's request has just the cents that one settlement allotted to that payment. A reservation's
   has the pair's SKU, and the size that was asked for.
-- A refund or a reservation always has the same key. No two refunds share one, and no two
-  reservations, even on different orders.
+- A refund or a reservation always has the same key. No two calls share one, even on different
+  orders, and that includes each corrected size.
+- No order is added that could ever need a key of over 255 characters.
 - If the payment server acts once on each key, then whichever of an order's refunds it makes, no card
   or voucher gets back more than it paid. Once it has made them all, each has just what it was allotted.
 - A `settle` that gets to its end has tried every call that its order still needs, even if others
   failed. `resume` tries every order that it has listed and finds unfinished.
+
+It's also proved that the only folder a command makes is an order's own, by a call that makes none
+above it. What it says and does without the folder of orders is only tested.
 
 ### Where the proofs stop
 
@@ -125,18 +133,20 @@ These are proved of what's sent:
   order only if that file is missing. That the next run reads what this one saved, despite crashes and
   other desks, is only tested, and only on one machine. No test uses a network disk.
 - They can't cover the servers. One that forgets a key may pay twice.
+- An order that was saved with ids of over 64 characters may need keys that are too long for a server.
 - They don't rule out a panic, or say that a sound order is always accepted, loaded and saved.
 - The price in them is a formula in src/pricing.stet. That it's the price described above is tested.
 
 ### Only tested
 
 Reading the command line and the order's file, listing the orders, the files' names, locks and syncs,
-the calls' addresses, tokens and retries, the JSON's field names, the exit codes, and the whole
-statement. So it's tests that show that no refund is lost or paid twice when something fails.
+the calls' addresses, tokens and retries, the JSON's field names, the exit codes, the reasons for a
+refusal, and the whole statement. So it's tests that show that no refund is lost or paid twice when
+something fails.
 
 They use simulated crashes, power cuts, lost replies and rival desks, with two orders that share
-their tags and payments. A separate model checks the prices and every line of the statement, and a
-real run has 10,000 pairs.
+their tags and payments. A separate model checks the prices and every line of the statement. Another
+follows a pair through mistyped sizes and lost answers, and a real run has 10,000 pairs.
 
 ### Checked at run time
 

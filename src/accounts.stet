@@ -348,7 +348,7 @@ pub data Payout { key: Text, order: Text, settlement: Size, payment: Payment, ce
 pub spec fn Account.wants(self, pair: Int, wanted: Reservation) -> Bool {
   0 <= pair < @histories.size
     and @histories[pair].state.unanswered() is some(attempt)
-    and wanted.size == attempt.size
+    and @histories[pair].wish(@histories[pair].exchanges.size) == :exchange(wanted.size)
     and wanted.order == @order.sale.id
     and wanted.sku == @order.sale.pairs[pair].sku
     and wanted.tag.original == @order.sale.pairs[pair].tag
@@ -525,6 +525,38 @@ pub proof fn a_key_names_one_payout(account: Account, one: Payout, other: Payout
       and (one == other)
         == (one.settlement == other.settlement and one.payment.id == other.payment.id)
   }
+}
+
+// The warehouse is asked for one size at a time for each pair, and under the same key until it has
+// answered. So a pair can't be reserved twice.
+pub proof fn a_pair_has_one_open_call(
+  earlier: Account,
+  later: Account,
+  one: Reservation,
+  other: Reservation,
+) {
+  require follows(earlier, later), earlier.awaits(one), later.awaits(other)
+  claim (one.tag == other.tag) == (one == other)
+  claim (one.key == other.key) == (one == other)
+}
+
+// The call that was turned down isn't made again, and no corrected size gets its key, or that of a
+// size before it. The warehouse would only repeat its answer.
+pub proof fn a_corrected_size_has_a_new_key(
+  earlier: Account,
+  later: Account,
+  pair: Size,
+  used: Size,
+  wanted: Reservation,
+) {
+  require follows(earlier, later), later.wants(pair, wanted)
+  require earlier.histories[pair].state is :turned_down(attempt) and used <= attempt.corrections
+  claim wanted.key != keys.reservation_key(
+    earlier.order.sale.id,
+    earlier.order.sale.pairs[pair].tag,
+    earlier.histories[pair].exchanges.size + 1,
+    used,
+  )
 }
 
 // `made` has whichever of an order's payouts the payment server has carried out, in any runs and in

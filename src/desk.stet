@@ -40,6 +40,16 @@ pub fn Desk.settle(self, id: Id, scanned: [Scan]) -> Account {
     last Store.save(_, saved) returned _ and identical(saved, result)
   }
 
+  // A size that may have been reserved is never given up, for another or for a refund, until the
+  // warehouse has answered that very call.
+  claim before Store.save(_, saving) {
+    last Store.load returned found and every wanted: Reservation {
+      if found.awaits(wanted) {
+        saving.awaits(wanted) or Warehouse.reserve(_, wanted) returned _
+      }
+    }
+  }
+
   // Every scan is recorded, or else none is, and no other pair is taken back.
   claim before Account.take_back(_, scan) { scanned.has(scan) }
   claim if succeeds {

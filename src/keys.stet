@@ -63,6 +63,18 @@ pub proof fn different_reservations_have_different_keys(
   claim order == other_order and tag == other_tag and corrections == other_corrections
 }
 
+pub proof fn no_reservation_has_a_payouts_key(
+  order: Id,
+  tag: Tag,
+  corrections: Size,
+  other_order: Id,
+  settlement: Size,
+  payment: Id,
+) {
+  claim reservation_key(order, tag.original, tag.generation, corrections)
+    != payout_key(other_order, settlement, payment)
+}
+
 pub proof fn different_payouts_have_different_keys(
   order: Id,
   settlement: Size,
