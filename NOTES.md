@@ -1,23 +1,7 @@
 # Notes
 
 ## Open questions
-The spec is a short brief, so each of these was decided here.
-
-1. **Should a spend-and-save offer be lost all at once?** It isn't. With "spend 200, save 50", a
-   customer who keeps 200.00 of shoes has paid 150.00. If they then return a 10.00 pair, losing the
-   offer would leave them owing 40.00, while returning it together with an earlier pair would take
-   that out of the refund. The spec wants the two totals equal, and the desk can't charge. So the
-   saving shrinks cent by cent below the minimum: 190.00 of shoes cost 150.00, and 140.00 cost 140.00.
-2. **What do the two servers' APIs look like?** The spec gives none, so README.md defines them. Rules
-   1 and 5 below need both servers to remember their answer to an idempotency key for good. Can
-   the real ones? A payment server that forgets a key before `resume` runs can pay a refund twice.
-   And do they limit a key's length? Ids have no limit here, so a long one could leave a refund owed.
-3. **Where do orders come from?** The spec names no order server, so the desk adds each from a file.
-4. **Should vouchers be refunded before cards, or after?** Neither: a refund is spread in proportion
-   to what each paid.
-5. **What if a card is closed, or a voucher has expired?** The refund stays owed to it, and is tried
-   again. It's never moved to another payment, which could then get back more than it paid.
-7. **Are there tax, shipping or a deadline for returns?** No. A price includes any tax.
+None.
 
 ## Rules that must always hold
 1. A pair that I return gets me one exchange or one refund, never both, and never two, however
@@ -26,14 +10,23 @@ The spec is a short brief, so each of these was decided here.
 3. Returning my pairs separately refunds the same as returning them together.
 4. I get back what I paid, less the price of what I kept, and a return never leaves me owing money.
 5. Whatever crashes or times out, a refund is neither lost nor paid twice.
-6. I get a refund in place of my exchange only if the warehouse has said that the size is gone.
+6. I get a refund in place of my exchange only if the warehouse has said that the size is gone,
+   or has said that there's no such size and I've then asked for a refund.
 7. My statement adds up, and calls a refund sent only if the payment server has confirmed it.
 8. No command starts a new folder of orders.
 
-The servers check nothing but a call's key. So rules 1, 2, 5 and 7 need the one folder of orders to be
-shared, and never rolled back.
+The servers must remember their answer to each key for good, and offer nothing more: they don't refuse
+a second return of a pair, or list what they've done. So rules 1, 2, 5 and 7 also need the one folder
+of orders to be shared, and never rolled back.
 
 ## Other rules
+- Orders come only from files, by `add`.
+- There's no tax, shipping or deadline for returns. A price includes any tax.
+- A spend-and-save offer is never lost all at once, which could leave a customer owing money. With
+  "spend 200, save 50", 190.00 of shoes cost 150.00, and 140.00 cost 140.00.
+- A refund is spread in proportion to what each payment paid, so neither cards nor vouchers come first.
+- A refund to a closed card or an expired voucher stays owed to it, and is tried again. It's never
+  moved to another payment.
 - A missing folder of orders is reported before anything else but a wrong argument. So is a file in
   its place.
 - One bad scan refuses the whole command. A scan that repeats an earlier one is noted and skipped, and
@@ -61,7 +54,8 @@ shared, and never rolled back.
   is one that lists a saving without reaching its minimum, or that has an unknown field. An order
   counts as different if its payments, or pairs of the same price, are listed in another order.
 - Ids and tags are ASCII letters, digits, - and _, and their case matters. `add` refuses one of over
-  64 characters, even in an order that's already on file. Such an order still loads and settles.
+  64 characters, even in an order that's already on file. Such an order still loads and settles,
+  under keys that aren't shortened.
 - An order's amounts may add up to 2^53 - 1 cents, the most that every JSON reader carries exactly.
 - A damaged order is reported and never overwritten. That includes one with a confirmation for a
   refund that it doesn't have.
