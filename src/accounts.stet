@@ -296,9 +296,6 @@ pub fn Account.settle(edit self, answers: [Answer?]) {
 
   prove every count in 0..=@settlements.size {
     due_after(@order, settled, count) == due_after(@order, @histories, count)
-  } by {
-    prove settled.map(history => history.is_kept_after(count))
-      == @histories.map(history => history.is_kept_after(count))
   }
 
   @histories = settled
