@@ -57,7 +57,8 @@ settled twice, a card overpaid, or a refund called sent that never was.
 
 If the warehouse says that there's no such size, as it does here for `A=4e`, nothing is reserved or
 refunded. The pair is listed under "Not settled yet" until it's scanned for another size, or for a
-refund. Only that answer lets a pair be scanned for something else.
+refund. Only that answer lets a pair be scanned for something else. A build from before this answer
+existed calls such an order damaged, and leaves it alone, until the pair is settled.
 
 ## Orders
 
@@ -111,7 +112,7 @@ These are proved of what's sent:
 
 - A server is only asked for work that has been saved and is unfinished. So a pair that's been
   refunded is never reserved, and a call whose answer was saved is never made again.
-- A pair waits for one size at a time. It isn't given up, for another size or for a refund, until the
+- A pair waits for one size at a time. That size isn't given up, for another or for a refund, until the
   warehouse has answered that very call.
 - A refund's request has just the cents that one settlement allotted to that payment. A reservation's
   has the pair's SKU, and the size that was asked for.

@@ -46,7 +46,8 @@ pub type Problem =
 pub Problem is Shown {
   fn text(self) -> Text {
     match self {
-      :long_id(id) => "an order id, a tag or a payment id can have at most {max_new_id_size} characters, and {id} has {id.size}"
+      :long_id(id) => "an order id, a tag or a payment id can have at most "
+        + "{max_new_id_size} characters, and {id} has {id.size}"
       :no_pairs => "it has no pairs"
       :repeated_tag(tag) => "two pairs have the tag {tag}"
       :repeated_payment(id) => "two payments have the id {id}"
