@@ -14,6 +14,10 @@ None.
    or has said that there's no such size and I've then asked for a refund.
 7. My statement adds up, and calls a refund sent only if the payment server has confirmed it.
 8. No command starts a new folder of orders.
+9. A quote changes nothing.
+10. If I settle straight after a quote, and stock is as a section supposes, each card and voucher is
+    allotted just what that section shows.
+11. My pairs are never taken back for less than I agreed, whatever other desks do meanwhile.
 
 The servers must remember their answer to each key for good, and offer nothing more: they don't refuse
 a second return of a pair, or list what they've done. So rules 1, 2, 5 and 7 also need the one folder
@@ -63,3 +67,16 @@ of orders to be shared, and never rolled back.
   if any was damaged or unreadable.
 - `resume` waits five seconds for an order that another desk has, and then counts it as unfinished.
 - If a statement can't be printed, the return stands. The command says so, and exits with 2.
+- `quote` needs no server settings, and doesn't wait for another desk. It refuses what `settle` would.
+  It holds neither a size nor a price, so only `--agreed` makes it binding.
+- A quote includes the pairs that are already waiting, and leaves out refunds that are already
+  allotted, even if they're owed. It notes a scan that repeats a saved one, but not a new one that's
+  given twice.
+- `settle --agreed` goes ahead only if a quote's first section would now refund just that amount.
+  Otherwise it saves nothing, calls no server and exits with 1. A refused scan is reported first.
+- If every scan is a repeat, the agreed amount isn't compared, even if it was another desk that took
+  those pairs back, for another amount. The statement says what they got.
+- If a run dies after saving agreed scans, another desk's pairs may join them in one settlement. That
+  refunds at least the agreed amount.
+- An agreed amount has all of its commas or none, and no sign or extra zeros in front. One that's more
+  than any order can hold is a wrong argument too.
