@@ -2,7 +2,7 @@
 // files or servers.
 part proofs/accounts
 
-import ./histories { Answer, History }
+import ./histories { Answer, History, Wish }
 import ./keys
 import ./money { Cents }
 import ./orders { Id, Order, Payment, ShoeSize }
@@ -243,6 +243,33 @@ pub fn Account.take_back(edit self, scan: Scan) -> Bool {
   prove @histories.map(history => not history.is_refunded())
     == (old @histories).map(history => not history.is_refunded())
   true
+}
+
+// The tags of a command's scans. A new scan that's given twice is both taken and repeated.
+pub data Intake { taken: Set<Tag>, repeated: List<Tag> }
+
+// Takes back the pairs of one command. If it fails, it may have taken some, so the account mustn't
+// be saved.
+pub fn Account.take_back_all(edit self, scanned: [Scan]) -> Intake {
+  claim has_only_taken_back(old self, self)
+  claim if succeeds {
+    every scan in scanned { @has_taken_back(scan) }
+  }
+
+  var wishes = Map<Tag, Wish>(), taken = Set<Tag>(), repeated = List<Tag>()
+  for at, scan in scanned {
+    invariant every done in 0..at { @has_taken_back(scanned[done]) }
+    invariant every done in 0..at { wishes.get(scanned[done].tag) == scanned[done].wish }
+    invariant has_only_taken_back(old self, self)
+
+    if wishes.get_or_insert(scan.tag, scan.wish) != scan.wish {
+      fail Refusal.scanned_twice(scan.tag)
+    }
+
+    if @take_back(scan) { taken.add(scan.tag) } else { repeated.push(scan.tag) }
+  }
+
+  Intake { taken, repeated }
 }
 
 // Settles every waiting pair that can be, and reprices the rest. `answers` has what the warehouse

@@ -49,6 +49,14 @@ test "the same scan again changes nothing, and a different one is refused" {
   expect account == before
 }
 
+test "a scan that repeats an earlier command's is told from a new one that's given twice" {
+  var account = samples.account()
+  visit(edit account, "C")
+  intake = account.take_back_all("B C B A=43".words().map(text => scan_of(text)))
+  expect intake.taken.map(tag => "{tag}").join(" ") == "B A"
+  expect intake.repeated.map(tag => "{tag}").join(" ") == "C B"
+}
+
 test "a tag that the customer never got is refused" {
   var account = samples.account()
   visit(edit account, "A=43")

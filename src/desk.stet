@@ -3,10 +3,10 @@
 // Each call is saved before it's made, and has the same idempotency key in every run. So after any
 // failure, the next run can make every unanswered call again.
 import ./accounts { Account, Payout, Reservation }
-import ./histories { Answer, Wish }
+import ./histories { Answer }
 import ./orders { Id }
 import ./payments { Payments }
-import ./scans { Scan, Tag }
+import ./scans { Scan }
 import ./store { Store }
 import ./warehouse { Warehouse }
 
@@ -80,23 +80,11 @@ pub fn Desk.settle(self, id: Id, scanned: [Scan]) -> Account {
 
   _lock = @store.lock(id)
   var account = @store.load(id)
-  spec loaded = account
-  var wishes = Map<Tag, Wish>(), repeated = List<Tag>()
-  for at, scan in scanned {
-    invariant every done in 0..at { account.has_taken_back(scanned[done]) }
-    invariant every done in 0..at { wishes.get(scanned[done].tag) == scanned[done].wish }
-    invariant accounts.has_only_taken_back(loaded, account)
-
-    if wishes.get_or_insert(scan.tag, scan.wish) != scan.wish {
-      fail accounts.Refusal.scanned_twice(scan.tag)
-    }
-
-    if not account.take_back(scan) { repeated.push(scan.tag) }
-  }
+  intake = account.take_back_all(scanned)
 
   // A scan may repeat one in this same command, which isn't handed back until it's saved.
   @store.save(account)
-  for tag in repeated { Log.line("returns: {tag} has already been handed back") }
+  for tag in intake.repeated { Log.line("returns: {tag} has already been handed back") }
 
   answers = @ask_warehouse(account)
   account.settle(answers)
