@@ -185,7 +185,7 @@ test "returning every pair, one at a time, gives each payment all of its money" 
   expect [got_back(account, 0), got_back(account, 1)] == account.order.paid.map(cents => Int(cents))
 }
 
-// ## Every line of the statement
+// ## Every line of the statement, and of a quote
 
 // One of the order's pairs, as its customer knows it.
 data Shoe {
@@ -333,6 +333,38 @@ fn Diary.lines(self) -> List<Text> {
   lines
 }
 
+// A quote's section has the lines that its settlement would have, with other remarks.
+fn Diary.supposing(self, heading: Str, answer: Answer?) -> List<Text> {
+  var later = copy self, lines: List<Text> = [heading]
+  later.settle(answer)
+  for line in later.past[@past.size + 1..] {
+    plain = line.cut_text(": tag ").0.cut_text("|sent").0.cut_text("|owed").0
+    lines.push(
+      plain
+        .replace("|returned", "|to be returned")
+        .replace("|exchanged", "|to be exchanged")
+        .replace(", as size", ", if size")
+    )
+  }
+
+  lines.push(line_with("Price of what you keep", @shop.price_without(later.refunded)))
+  lines
+}
+
+fn Diary.quote_lines(self) -> List<Text> {
+  var lines: List<Text> = ["Quote on order 1 for Ann"]
+  if @shoes.all(shoe => shoe.wish is none) {
+    lines.push("There's nothing new to settle.")
+  } else if @shoes.all(shoe => shoe.wish is not some(:exchange(_))) {
+    lines += @supposing("If you go ahead", none)
+  } else {
+    lines += @supposing("If every size is in stock", :reserved("R"))
+    lines += @supposing("If every size is sold out", :sold_out)
+  }
+
+  lines
+}
+
 fn unpadded(statement: Str) -> List<Text> {
   statement.lines().filter(line => not line.is_blank()).map(line => {
     line.split_text("  ").map(cell => cell.trim()).filter(cell => not cell.is_empty()).join("|")
@@ -355,6 +387,7 @@ test "every line of a statement tells what happened" (shop: Shop, visits: List<V
       shoe.mistyped = none
     }
 
+    expect unpadded(statements.quote(account)) == diary.quote_lines()
     if visit.stock is some(stock) {
       answer = stock.answer("R-{number}")
       account.settle(List.filled(5, answer))

@@ -1,5 +1,5 @@
 // The customer's itemized explanation: what they bought, what each settlement did, and what they
-// have now.
+// have now. A quote explains a settlement in the same way, before it's made.
 import printf
 import unicode
 import ./accounts { Account }
@@ -7,13 +7,17 @@ import ./histories { Attempt, History }
 import ./money
 import ./orders { Pair, Payment }
 import ./pricing { Bill, Offers }
+import ./quotes { Stock }
 import ./scans { Tag }
 
 // A label, and then perhaps an amount and a remark.
 type Row = List<Text>
 
+// A heading and its rows.
+type Section = (Text, List<Row>)
+
 pub fn statement(account: Account) -> Text {
-  var sections: List<(Text, List<Row>)> = [("Bought", purchase(account))]
+  var sections: List<Section> = [("Bought", purchase(account))]
   for settlement in 0..account.settlements.size {
     sections.push(("Settlement {settlement + 1}", settled(account, settlement)))
   }
@@ -21,7 +25,28 @@ pub fn statement(account: Account) -> Text {
   sections.push(("Not settled yet", waiting(account)))
   if not account.settlements.is_empty() { sections.push(("Kept", kept(account))) }
 
-  // One table holds every section, so that all the amounts line up.
+  "Order {account.id()} for {customer(account)}\n" + laid_out(sections)
+}
+
+// Tells what settling the account's waiting pairs would do.
+pub fn quote(account: Account) -> Text {
+  title = "Quote on order {account.id()} for {customer(account)}\n"
+  if account.histories.any(history => history.state.unanswered() is not none) {
+    title + laid_out([
+      ("If every size is in stock", quoted(account, :in_stock)),
+      ("If every size is sold out", quoted(account, :sold_out)),
+    ])
+  } else if account.histories.any(history => history.state is :waiting(:refund)) {
+    title + laid_out([("If you go ahead", quoted(account, :in_stock))])
+  } else {
+    title + "\nThere's nothing new to settle.\n"
+  }
+}
+
+fn customer(account: Account) -> Text { printf.replace_control_chars(account.order.sale.customer) }
+
+// One table holds every section, so that all the amounts line up.
+fn laid_out(take sections: List<Section>) -> Text {
   var rows = List<Row>()
   for (heading, items) in take sections {
     if items.is_empty() { continue }
@@ -30,8 +55,7 @@ pub fn statement(account: Account) -> Text {
     for item in take items { rows.push(indented(item)) }
   }
 
-  customer = printf.replace_control_chars(account.order.sale.customer)
-  "Order {account.id()} for {customer}\n" + unicode.format_table(rows, [:left, :right])
+  unicode.format_table(rows, [:left, :right])
 }
 
 fn purchase(account: Account) -> List<Row> {
@@ -50,13 +74,7 @@ fn settled(account: Account, settlement: Size) -> List<Row> {
     rows.append(outcomes(account.order.sale.pairs[at], history, settlement))
   }
 
-  offers = account.order.sale.offers
-  after = savings(offers, bill_after(account, settlement + 1))
-  for at, (offer, before) in savings(offers, bill_after(account, settlement)) {
-    change = after[at].1 - before
-    if change != 0 { rows.push(amount("Offer unwound: {offer}", change)) }
-  }
-
+  rows.append(unwound(account, settlement, bill_after(account, settlement + 1)))
   rows.push(amount("Refund", account.settlements[settlement].refunds.sum()))
   for payout in account.payouts(settlement) {
     status = if account.confirmations.get(payout.key) is some(reference) {
@@ -94,6 +112,39 @@ fn outcomes(pair: Pair, history: History, settlement: Size) -> List<Row> {
   }
 
   rows
+}
+
+fn quoted(account: Account, stock: Stock) -> List<Row> {
+  sale = account.order.sale
+  var rows = List<Row>()
+  for at, history in account.histories {
+    if prospect(sale.pairs[at], history, stock) is some(row) { rows.push(row) }
+  }
+
+  amounts = quotes.quote(account, stock)
+  rows.append(unwound(account, account.settlements.size, amounts.bill))
+  rows.push(amount("Refund", amounts.refund()))
+  for at, cents in amounts.refunds {
+    if cents > 0 {
+      rows.push(amount("  to {name_of(sale.payments[at])}", cents))
+    }
+  }
+
+  rows.push(amount("Price of what you keep", amounts.bill.total()))
+  rows
+}
+
+// Describes what a settlement would do with a pair, if it's waiting for one.
+fn prospect(pair: Pair, history: History, stock: Stock) -> Row? {
+  label = describe(pair, history, history.generation())
+  price = money.format(pair.cents)
+  if history.state is :waiting(:refund) { return [label, price, "to be returned"] }
+
+  attempt = try history.state.unanswered()
+  match stock {
+    :in_stock => [label, "", "to be exchanged for size {attempt.size}"]
+    :sold_out => [label, price, "to be returned, if size {attempt.size} is sold out"]
+  }
 }
 
 fn waiting(account: Account) -> List<Row> {
@@ -134,6 +185,19 @@ fn kept(account: Account) -> List<Row> {
 fn bill_after(account: Account, count: Size) -> Bill {
   is_kept = account.histories.map(history => history.is_kept_after(count))
   pricing.bill(account.order.prices, is_kept, account.order.sale.offers)
+}
+
+// Lists how each offer changes in a settlement that leaves this bill.
+fn unwound(account: Account, settlement: Size, bill: Bill) -> List<Row> {
+  offers = account.order.sale.offers
+  after = savings(offers, bill)
+  var rows = List<Row>()
+  for at, (offer, before) in savings(offers, bill_after(account, settlement)) {
+    change = after[at].1 - before
+    if change != 0 { rows.push(amount("Offer unwound: {offer}", change)) }
+  }
+
+  rows
 }
 
 fn discounts(offers: Offers, bill: Bill) -> List<Row> {

@@ -106,3 +106,12 @@ test "text from outside can't add lines to a statement" {
   visit(edit account, "B=42", :reserved("R\nRefund"))
   expect not statement(account).contains("\nRefund")
 }
+
+test "text from outside can't add lines to a quote" {
+  var sale = samples.sale()
+  sale.customer = "Ann\nRefund"
+  sale.pairs[0].name = "Loafer\nRefund"
+  var account = Account.open(orders.Order.of(sale))
+  expect account.take_back(samples.scan_of("B=42"))
+  expect not quote(account).contains("\nRefund")
+}
