@@ -6,7 +6,7 @@ import ./accounts { Account, Payout, Reservation }
 import ./histories { Answer }
 import ./orders { Id }
 import ./payments { Payments }
-import ./scans { Scan }
+import ./scans { Scan, Tag }
 import ./store { Store }
 import ./warehouse { Warehouse }
 
@@ -84,7 +84,7 @@ pub fn Desk.settle(self, id: Id, scanned: [Scan]) -> Account {
 
   // A scan may repeat one in this same command, which isn't handed back until it's saved.
   @store.save(account)
-  for tag in intake.repeated { Log.line("returns: {tag} has already been handed back") }
+  note_repeats(intake.repeated)
 
   answers = @ask_warehouse(account)
   account.settle(answers)
@@ -92,6 +92,10 @@ pub fn Desk.settle(self, id: Id, scanned: [Scan]) -> Account {
   @send_payouts(edit account)
   @store.save(account)
   account
+}
+
+pub fn note_repeats(tags: [Tag]) {
+  for tag in tags { Log.line("returns: {tag} has already been handed back") }
 }
 
 // Returns the answer for each of the order's pairs, or none if it needs none or didn't get one.

@@ -52,14 +52,16 @@ claim before Store.add(_, order) { keys.all_fit(order.sale) }
 // An order is locked before it's saved. That the lock is still held then is only tested.
 claim before Store.save(_, saving) { Store.lock(_, saving.order.sale.id) returned _ }
 
-// Accounts are only changed at the desk, whose claims say when.
-claim never uses Account.take_back except [Desk.settle]
+// Accounts are only changed at the desk, whose claims say when. A quote tries its scans on one that
+// it can't save.
+claim never uses Account.take_back except [Desk.settle, quote]
 claim never uses Account.settle except [Desk.settle]
 claim never uses Account.confirm except [Desk.settle]
 
 // Settles returns and size exchanges.
 type Command =
   | add(file: cli.File)              // add an order from a JSON file
+  | quote(order: Id, pairs: Scans)   // print what settle would do, and change nothing
   | settle(order: Id, pairs: Scans)  // take pairs back: TAG for a refund, TAG=SIZE for an exchange
   | resume                           // finish every order's unconfirmed exchanges and refunds
   | show(order: Id)                  // print an order's statement
@@ -88,6 +90,18 @@ fn add(orders_store: Store, file: Path) {
   id = copy order.sale.id
   orders_store.add(order)
   io.write_stdout("Order {id} is on file.\n")
+}
+
+// It needs no lock, since each save replaces an order's file all at once.
+fn quote(orders_store: Store, id: Id, scanned: [Scan]) {
+  // A quote changes no file, takes no lock and calls no server.
+  claim never uses files except [io.read, io.sync_parent]
+  claim never uses network
+
+  var account = orders_store.load(id)
+  intake = account.take_back_all(scanned)
+  desk.note_repeats(intake.repeated.filter(tag => not intake.taken.has(tag)))
+  io.write_stdout(statements.quote(account))
 }
 
 fn open_desk(take orders_store: Store) -> Desk {
@@ -150,6 +164,7 @@ fn run(command: Command) -> u8 {
   orders_store = Store.open(settings.path("RETURNS_DIR") else "data", lock_wait)
   match command {
     :add(file) => add(orders_store, file.path())
+    :quote(id, scanned) => quote(orders_store, id, scanned)
     :settle(id, scanned) => return settle(open_desk(orders_store), id, scanned)
     :resume => return resume(open_desk(orders_store))
     :show(id) => io.write_stdout(statements.statement(orders_store.load(id)))
