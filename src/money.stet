@@ -25,3 +25,20 @@ test format {
   -50     => "-0.50"
   125_007 => "1,250.07"
 }
+
+// An amount that a clerk types. It's written as `format` writes it, with or without the commas.
+pub data Amount { cents: Cents }
+
+pub Amount is Shown {
+  fn text(self) -> Text { format(@cents) }
+}
+
+pub Amount is FromText {
+  misfit = "must be an amount such as 50.00 or 1,250.00"
+
+  fn read(text: Str) -> Amount? {
+    cents = try Cents.of(try text.replace(",", "").replace(".", "").parse_digits(10))
+    written = format(cents)
+    if text == written or text == written.replace(",", "") { Amount { cents } } else { none }
+  }
+}
