@@ -4,17 +4,25 @@
 // failure, the next run can make every unanswered call again.
 import ./accounts { Account, Payout, Reservation }
 import ./histories { Answer }
+import ./money { Amount }
 import ./orders { Id }
 import ./payments { Payments }
+import ./quotes
 import ./scans { Scan, Tag }
 import ./store { Store }
 import ./warehouse { Warehouse }
 
 pub data Desk { store: Store, warehouse: Warehouse, payments: Payments }
 
+pub data NotAsAgreed { refund: Amount, agreed: Amount }
+
+pub NotAsAgreed is Shown {
+  fn text(self) -> Text { "the refund would be {@refund}, not {@agreed}" }
+}
+
 // Takes back all of the scanned pairs or none, and then does all that it can of the order's
-// unfinished work.
-pub fn Desk.settle(self, id: Id, scanned: [Scan]) -> Account {
+// unfinished work. `agreed` is the refund that the customer expects if every size is in stock.
+pub fn Desk.settle(self, id: Id, scanned: [Scan], agreed: Amount?) -> Account {
   // The servers are only asked for work that's on the disk, where a later run will find it.
   claim before Desk.ask_warehouse(_, asked) {
     last Store.save(_, saved) returned _ and identical(saved, asked)
@@ -81,6 +89,12 @@ pub fn Desk.settle(self, id: Id, scanned: [Scan]) -> Account {
   _lock = @store.lock(id)
   var account = @store.load(id)
   intake = account.take_back_all(scanned)
+
+  // A command that's run again takes nothing back, and its refund may have been allotted already.
+  if agreed is some(amount) and not intake.taken.is_empty() {
+    refund = Amount { cents: quotes.quote(account, :in_stock).refund() }
+    if refund != amount { fail NotAsAgreed { refund, agreed: amount } }
+  }
 
   // A scan may repeat one in this same command, which isn't handed back until it's saved.
   @store.save(account)

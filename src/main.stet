@@ -9,6 +9,7 @@ import system
 import ./accounts { Account }
 import ./desk { Desk }
 import ./keys
+import ./money { Amount }
 import ./orders { Id, Order, Sale }
 import ./payments { Payments }
 import ./scans { Scan }
@@ -60,13 +61,23 @@ claim never uses Account.confirm except [Desk.settle]
 
 // Settles returns and size exchanges.
 type Command =
-  | add(file: cli.File)              // add an order from a JSON file
-  | quote(order: Id, pairs: Scans)   // print what settle would do, and change nothing
-  | settle(order: Id, pairs: Scans)  // take pairs back: TAG for a refund, TAG=SIZE for an exchange
-  | resume                           // finish every order's unconfirmed exchanges and refunds
-  | show(order: Id)                  // print an order's statement
+  // add an order from a JSON file
+  | add(file: cli.File)
+  // print what settle would do; to hold it to that refund, give it --agreed AMOUNT
+  | quote(order: Id, pairs: Scans)
+  // take pairs back: TAG for a refund, TAG=SIZE for an exchange
+  | settle(order: Id, pairs: Scans, Terms)
+  // finish every order's unconfirmed exchanges and refunds
+  | resume
+  // print an order's statement
+  | show(order: Id)
+
+data Terms {
+  agreed: Amount?,  // go ahead only if this is still the refund in the quote's first section
+}
 
 Command is cli.Cli
+Terms is cli.Cli { agreed as "--agreed AMOUNT" }
 
 type Scans = List<Scan> where it.size > 0
 
@@ -108,8 +119,8 @@ fn open_desk(take orders_store: Store) -> Desk {
   Desk { store: orders_store, warehouse: warehouse.configured(), payments: payments.configured() }
 }
 
-fn settle(returns_desk: Desk, id: Id, scanned: [Scan]) -> u8 {
-  account = returns_desk.settle(id, scanned)
+fn settle(returns_desk: Desk, id: Id, scanned: [Scan], agreed: Amount?) -> u8 {
+  account = returns_desk.settle(id, scanned, agreed)
   var exit_code: u8 = if account.is_finished() { done } else { unfinished }
   io.write_stdout(statements.statement(account)) catch e {
     exit_code = report(failed, "order {id} is saved, but its statement wasn't printed: {e}")
@@ -144,7 +155,7 @@ fn resume(returns_desk: Desk) -> u8 {
 
     outcome = {
       if returns_desk.store.load(id).is_finished() { continue }
-      settle(returns_desk, id, [])
+      settle(returns_desk, id, [], agreed: none)
     } catch e {
       match e {
         io.Error { reason: :busy, .. } =>
@@ -165,7 +176,7 @@ fn run(command: Command) -> u8 {
   match command {
     :add(file) => add(orders_store, file.path())
     :quote(id, scanned) => quote(orders_store, id, scanned)
-    :settle(id, scanned) => return settle(open_desk(orders_store), id, scanned)
+    :settle(id, scanned, terms) => return settle(open_desk(orders_store), id, scanned, terms.agreed)
     :resume => return resume(open_desk(orders_store))
     :show(id) => io.write_stdout(statements.statement(orders_store.load(id)))
   }
@@ -183,6 +194,7 @@ fn main() -> u8 {
     match e {
       BadOrder(bad) => report(refused, "can't add the order: {bad.reason}")
       accounts.Refusal(reason) => report(refused, "nothing was taken back: {reason}")
+      desk.NotAsAgreed(reason) => report(refused, "nothing was taken back: {reason}")
       store.Refusal(reason) => report(refused, "{reason}")
       store.Damaged(reason) => report(failed, "{reason}")
       store.MissingFolder(missing) =>
