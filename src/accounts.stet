@@ -252,15 +252,31 @@ pub data Intake { taken: Set<Tag>, repeated: List<Tag> }
 // be saved.
 pub fn Account.take_back_all(edit self, scanned: [Scan]) -> Intake {
   claim has_only_taken_back(old self, self)
+  claim if succeeds { due(@order, @histories) == due(@order, old @histories) }
   claim if succeeds {
-    every scan in scanned { @has_taken_back(scan) }
+    every scan in scanned {
+      @has_taken_back(scan) and Account.take_back(_, scan) returned _
+    }
   }
+
+  claim before Account.take_back(_, scan) { scanned.has(scan) }
+  claim if succeeds { Account.take_back never failed }
+
+  // Nothing is taken just if every scan is a repeat, and then nothing changes.
+  claim if succeeds {
+    result.taken.is_empty() == every scan in scanned { (old self).has_taken_back(scan) }
+  }
+
+  claim if succeeds and result.taken.is_empty() { @histories == old @histories }
 
   var wishes = Map<Tag, Wish>(), taken = Set<Tag>(), repeated = List<Tag>()
   for at, scan in scanned {
     invariant every done in 0..at { @has_taken_back(scanned[done]) }
     invariant every done in 0..at { wishes.get(scanned[done].tag) == scanned[done].wish }
+    invariant every done in 0..at { Account.take_back(_, scanned[done]) returned _ }
     invariant has_only_taken_back(old self, self)
+    invariant taken.is_empty() == every done in 0..at { (old self).has_taken_back(scanned[done]) }
+    invariant if taken.is_empty() { @histories == old @histories }
 
     if wishes.get_or_insert(scan.tag, scan.wish) != scan.wish {
       fail Refusal.scanned_twice(scan.tag)
@@ -269,6 +285,8 @@ pub fn Account.take_back_all(edit self, scanned: [Scan]) -> Intake {
     if @take_back(scan) { taken.add(scan.tag) } else { repeated.push(scan.tag) }
   }
 
+  prove @histories.map(history => not history.is_refunded())
+    == (old @histories).map(history => not history.is_refunded())
   Intake { taken, repeated }
 }
 

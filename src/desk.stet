@@ -7,7 +7,7 @@ import ./histories { Answer }
 import ./money { Amount }
 import ./orders { Id }
 import ./payments { Payments }
-import ./quotes
+import ./quotes { Stock }
 import ./scans { Scan, Tag }
 import ./store { Store }
 import ./warehouse { Warehouse }
@@ -69,6 +69,45 @@ pub fn Desk.settle(self, id: Id, scanned: [Scan], agreed: Amount?) -> Account {
       and every scan in scanned { Account.take_back(_, scan) returned _ }
   }
 
+  // A new scan is saved only if its quote is for just the agreed amount, and no later save leaves
+  // the customer with less.
+  claim before Store.save(_, saving) {
+    last Store.load returned loaded
+      and if agreed is some(amount) and has_new_scan(loaded, scanned) {
+        assured_since(loaded, saving) == amount.cents
+          or (Store.save returned _ and assured_since(loaded, saving) > amount.cents)
+      }
+  }
+
+  claim if succeeds and agreed is some(amount) {
+    last Store.load returned loaded
+      and if has_new_scan(loaded, scanned) {
+        accounts.due(result.order, result.histories)
+          >= accounts.due(loaded.order, loaded.histories) + amount.cents
+      }
+  }
+
+  // An amount is refused only if it's wrong and a scan is new. Then nothing is saved, and so
+  // nothing is sent.
+  claim if fails NotAsAgreed(_) { Store.save never called }
+  claim if fails NotAsAgreed(_) {
+    last Store.load returned loaded
+      and has_new_scan(loaded, scanned)
+      and agreed is some(amount)
+      and any Account.take_back_all(taken, _) returned _ {
+        assured_since(loaded, taken) != amount.cents
+      }
+  }
+
+  // If stock is as a quote supposes, each payment is allotted just what it would be quoted.
+  claim if succeeds {
+    last Desk.ask_warehouse(_, asked) returned said and every stock: Stock {
+      if quotes.is_as_supposed(asked, said, stock) {
+        quotes.is_allotted_as_quoted(asked, stock, result)
+      }
+    }
+  }
+
   // Work is only left unfinished if this run has asked a server for it.
   claim if succeeds {
     every payout: Payout {
@@ -100,12 +139,31 @@ pub fn Desk.settle(self, id: Id, scanned: [Scan], agreed: Amount?) -> Account {
   @store.save(account)
   note_repeats(intake.repeated)
 
+  spec asked = account
   answers = @ask_warehouse(account)
   account.settle(answers)
+  proof quotes.a_saved_quote_stands(asked, account)
+  prove every stock: Stock {
+    if quotes.is_as_supposed(asked, answers, stock) {
+      quotes.is_allotted_as_quoted(asked, stock, account)
+    }
+  } by {
+    quotes.settles_as_quoted(asked, answers, stock, account)
+  }
+
   @store.save(account)
   @send_payouts(edit account)
   @store.save(account)
   account
+}
+
+spec fn has_new_scan(account: Account, scanned: [Scan]) -> Bool {
+  any scan in scanned { not account.has_taken_back(scan) }
+}
+
+// What the customer is sure to get back, on top of what they'd been allotted earlier.
+spec fn assured_since(earlier: Account, later: Account) -> Int {
+  quotes.due_if(later, :in_stock) - accounts.due(earlier.order, earlier.histories)
 }
 
 pub fn note_repeats(tags: [Tag]) {
