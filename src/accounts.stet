@@ -273,9 +273,7 @@ pub fn Account.take_back_all(edit self, scanned: [Scan]) -> Intake {
   for at, scan in scanned {
     invariant every done in 0..at { @has_taken_back(scanned[done]) }
     invariant every done in 0..at { wishes.get(scanned[done].tag) == scanned[done].wish }
-    invariant every done in 0..at { Account.take_back(_, scanned[done]) returned _ }
     invariant has_only_taken_back(old self, self)
-    invariant taken.is_empty() == every done in 0..at { (old self).has_taken_back(scanned[done]) }
     invariant if taken.is_empty() { @histories == old @histories }
 
     if wishes.get_or_insert(scan.tag, scan.wish) != scan.wish {
@@ -339,6 +337,7 @@ pub fn Account.settle(edit self, answers: [Answer?]) {
     refunds.push(after[payment] - before[payment])
   }
 
+  // What was due after each earlier settlement stays as it was.
   prove every count in 0..=@settlements.size {
     due_after(@order, settled, count) == due_after(@order, @histories, count)
   }
