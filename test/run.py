@@ -6,6 +6,7 @@ import fcntl
 import json
 import os
 import pathlib
+import re
 import subprocess
 import sys
 import threading
@@ -109,6 +110,24 @@ def test_a_desk_locks_a_file_that_other_desks_can_open():
     assert locked[0].stat().st_mode == (folder / "account.json").stat().st_mode
 
 
+def files():
+    return {path: path.stat().st_mtime_ns for path in pathlib.Path("data").rglob("*")}
+
+
+def test_a_quote_neither_waits_nor_writes():
+    before = files()
+    with open("data/1002/lock", "r+") as lock:
+        fcntl.flock(lock, fcntl.LOCK_EX)
+        command = [os.environ["PROGRAM"], "quote", "1002", "B"]
+        run = subprocess.run(command, env={}, capture_output=True, text=True, timeout=30)
+    assert run.returncode == 0 and quoted_refund(run.stdout) == "81.00", run
+    assert files() == before
+
+
+def quoted_refund(quote):
+    return re.search(r"^  Refund +(\S+)$", quote, re.MULTILINE)[1]
+
+
 def test_a_huge_order(pair_count=10_000, payment_count=100):
     prices = [10_000 + 2 * i for i in range(pair_count)]
     total = sum(prices) - sum(prices[::-1][1::2]) // 2
@@ -126,13 +145,17 @@ def test_a_huge_order(pair_count=10_000, payment_count=100):
     }))
     returns("add", "huge.json")
 
+    quote = returns("quote", "huge", *[f"T{i}=43" for i in range(pair_count)])
+    shares = re.findall(r"to card (\S+) +(\S+)", quote)
+    assert {name: int(re.sub("[,.]", "", amount)) for name, amount in shares} == paid
+
     # A fifth of the pairs are exchanged, at the second try. Then eight desks take everything back at
     # the same time.
     exchanged = range(0, pair_count, 5)
     command = [os.environ["PROGRAM"], "settle", "huge", *[f"T{i}=4e" for i in exchanged]]
     run = subprocess.run(command, capture_output=True, text=True)
     assert run.returncode == 3 and run.stderr.count("there's no size 4e") == len(exchanged)
-    returns("settle", "huge", *[f"T{i}=43" for i in exchanged])
+    returns("settle", "huge", *[f"T{i}=43" for i in exchanged], "--agreed", quoted_refund(quote))
     tags = [f"T{i}.1" if i in exchanged else f"T{i}" for i in range(pair_count)]
     desks = [
         subprocess.Popen([os.environ["PROGRAM"], "settle", "huge", *tags[i::8]], stdout=subprocess.DEVNULL)
