@@ -68,7 +68,8 @@ of orders to be shared, and never rolled back.
 - `resume` waits five seconds for an order that another desk has, and then counts it as unfinished.
 - If a statement can't be printed, the return stands. The command says so, and exits with 2.
 - `quote` needs no server settings, and doesn't wait for another desk. It refuses what `settle` would.
-  It holds neither a size nor a price, so only `--agreed` makes it binding.
+  It holds neither a size nor a price, so only `--agreed` makes it binding. It never opens the order's
+  lock or saves it, so it doesn't meet the faults that `settle` may have with those.
 - A quote includes the pairs that are already waiting, and leaves out refunds that are already
   allotted, even if they're owed. It notes a scan that repeats a saved one, but not a new one that's
   given twice.

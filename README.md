@@ -30,12 +30,28 @@ Between what was bought and what's kept, the statement says:
         to card visa-4242                       37.50  sent, reference re_1
         to voucher gift-77                      12.50  sent, reference re_2
 
+Now they wonder about returning pair C too. `tmp/returns quote 1001 C` tells them first:
+
+    Quote on order 1001 for Ann Lee
+
+    If you go ahead
+      C Beach Sandal, size 42              60.00  to be returned
+      Offer unwound: Second pair 50% off  -30.00
+      Refund                               30.00
+        to card visa-4242                  22.50
+        to voucher gift-77                  7.50
+      Price of what you keep              100.00
+
+If they agree, `tmp/returns settle 1001 C --agreed 30.00` takes it back for that amount or not at all.
+
 ## Commands
 
 | Command | What it does |
 |-|-|
 | `add FILE` | Adds an order. It's refused unless its payments equal its price. |
+| `quote ORDER PAIRS...` | Prints what `settle` would now do, along with any pairs that are already waiting. If there's an exchange, it has one section for every size in stock, and one for every size sold out. It changes nothing, needs no servers and doesn't wait for another desk. |
 | `settle ORDER PAIRS...` | Takes pairs back, and prints the statement. Give `TAG` for a refund, or `TAG=SIZE` for an exchange. The replacement for `A` is tagged `A.1`, and can be returned in its turn. |
+| `settle ORDER PAIRS... --agreed AMOUNT` | The same, but it's refused unless a quote's first section would now refund just AMOUNT, written as `1250.00` or `1,250.00`. A size that's sold out may add to that. If every scan is a repeat, the amount isn't compared. |
 | `resume` | Makes every order's unconfirmed calls again, and prints the statement of each order that was unfinished. |
 | `show ORDER` | Prints the statement. |
 
@@ -51,7 +67,7 @@ settled twice, a card overpaid, or a refund called sent that never was.
 | Exit code | Meaning |
 |-|-|
 | 0 | It's done. |
-| 1 | The order or a scan was refused, and nothing has changed. |
+| 1 | The order, a scan or the agreed amount was refused, and nothing has changed. |
 | 2 | An argument, a setting or a file is at fault. Mend that, and run the command again. |
 | 3 | The return is saved, but isn't finished. If a size doesn't exist, scan the tag that's named again. If a server hasn't confirmed part of it, or `resume` found another desk busy with it, run `resume` later. |
 
@@ -124,6 +140,15 @@ These are proved of what's sent:
 - A `settle` that gets to its end has tried every call that its order still needs, even if others
   failed. `resume` tries every order that it has listed and finds unfinished.
 
+These are proved of quotes and agreed amounts:
+
+- `quote` writes no file, takes no lock and calls no server.
+- If the warehouse answers as a section supposes, `settle` allots each card and voucher just what a
+  quote works out for the same waiting pairs. That `quote` prints those amounts is only tested.
+- With `--agreed`, a new scan is saved only if the refund with every size in stock is just that amount.
+  The order's refunds then grow by at least that much, whatever the warehouse says.
+- An amount is refused only if it's wrong and a scan is new. Nothing is then saved or sent.
+
 It's also proved that the only folder a command makes is an order's own, by a call that makes none
 above it. What it says and does without the folder of orders is only tested.
 
@@ -133,6 +158,8 @@ above it. What it says and does without the folder of orders is only tested.
   run loaded, and a load to return just what the order's file holds. It says that there's no such
   order only if that file is missing. That the next run reads what this one saved, despite crashes and
   other desks, is only tested, and only on one machine. No test uses a network disk.
+- So it's also only tested that an agreed amount stands after a crash, and that no other desk can get
+  in between its check and the save.
 - They can't cover the servers. One that forgets a key may pay twice.
 - An order that was saved with ids of over 64 characters may need keys that are too long for a server.
 - They don't rule out a panic, or say that a sound order is always accepted, loaded and saved.
@@ -142,12 +169,12 @@ above it. What it says and does without the folder of orders is only tested.
 
 Reading the command line and the order's file, listing the orders, the files' names, locks and syncs,
 the calls' addresses, tokens and retries, the JSON's field names, the exit codes, the reasons for a
-refusal, and the whole statement. So it's tests that show that no refund is lost or paid twice when
-something fails.
+refusal, the whole statement and a quote's text. So it's tests that show that no refund is lost or paid
+twice when something fails.
 
 They use simulated crashes, power cuts, lost replies and rival desks, with two orders that share
-their tags and payments. A separate model checks the prices and every line of the statement. Another
-follows a pair through mistyped sizes and lost answers, and a real run has 10,000 pairs.
+their tags and payments. A separate model checks the prices and every line of a statement or a quote.
+Another follows a pair through mistyped sizes and lost answers, and a real run has 10,000 pairs.
 
 ### Checked at run time
 
