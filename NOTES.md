@@ -1,13 +1,17 @@
 # Notes
 
 ## Open questions
-None.
+- What if a refund is more than the payment chosen with `--to` can still get back? The ticket sends it
+  all there, but rule 2 forbids that. So that payment is filled, and the others get the rest: on order
+  1001, `B --to gift-77` puts 45.00 on the voucher and 5.00 on the card. Refusing instead would strand
+  a sold-out size's refund. It does mean that money can still go to a voucher that was thrown away.
 
 ## Rules that must always hold
 1. A pair that I return gets me one exchange or one refund, never both, and never two, however
    often its size is corrected and whatever crashes or times out.
 2. No card or voucher gets back more cents than it paid.
-3. Returning my pairs separately refunds the same as returning them together.
+3. Returning my pairs separately refunds the same as returning them together. So it does for each card
+   and voucher, unless I choose another payment in between.
 4. I get back what I paid, less the price of what I kept, and a return never leaves me owing money.
 5. Whatever crashes or times out, a refund is neither lost nor paid twice.
 6. I get a refund in place of my exchange only if the warehouse has said that the size is gone,
@@ -18,6 +22,7 @@ None.
 10. If I settle straight after a quote, and stock is as a section supposes, each card and voucher is
     allotted just what that section shows.
 11. My pairs are never taken back for less than I agreed, whatever other desks do meanwhile.
+12. Choosing where my refunds go never changes how much I get back.
 
 The servers must remember their answer to each key for good, and offer nothing more: they don't refuse
 a second return of a pair, or list what they've done. So rules 1, 2, 5 and 7 also need the one folder
@@ -28,7 +33,15 @@ of orders to be shared, and never rolled back.
 - There's no tax, shipping or deadline for returns. A price includes any tax.
 - A spend-and-save offer is never lost all at once, which could leave a customer owing money. With
   "spend 200, save 50", 190.00 of shoes cost 150.00, and 140.00 cost 140.00.
-- A refund is spread in proportion to what each payment paid, so neither cards nor vouchers come first.
+- Until an order is settled with `--to`, a refund is spread in proportion to what each payment paid, so
+  neither cards nor vouchers come first.
+- `settle --to` saves its choice with its scans, even if they're all repeats. The choice stands until
+  another replaces it, and there's no way back to spreading. A quote or a refused command saves none.
+- A refund follows the choice that stands when it's allotted, even if its pair was scanned earlier or
+  at another desk. Once it's allotted it stays where it is, and counts toward rule 2 while it's owed.
+- What the chosen payment has no room for is spread over the others, by what each of them paid.
+- A payment that the order doesn't have is refused with exit code 1, after a refused scan and ahead of
+  a wrong agreed amount. One that isn't spelled like an id is a wrong argument, as a tag would be.
 - A refund to a closed card or an expired voucher stays owed to it, and is tried again. It's never
   moved to another payment.
 - A missing folder of orders is reported before anything else but a wrong argument. So is a file in
