@@ -138,7 +138,7 @@ pub fn Account.restore(
   if not pairs.all(history => history.is_within(settlements.size)) { return none }
   if not settlements.all(settlement => settlement.refunds.size == order.paid.size) { return none }
 
-  var before = shares_due(order, pairs, 0)
+  var before = List.filled<Cents>(order.paid.size, 0)
   proof nothing_is_due_at_first(order, pairs)
   for at, settlement in settlements {
     invariant before.size == order.paid.size
@@ -153,7 +153,7 @@ pub fn Account.restore(
       }
     }
 
-    after = shares_due(order, pairs, at + 1)
+    after = shares.allot(refund_due(order, pairs, at + 1), order.paid, before, none)
     for payment, cents in settlement.refunds {
       if cents != after[payment] - before[payment] { return none }
     }
@@ -324,18 +324,10 @@ pub fn Account.settle(edit self, answers: [Answer?]) {
     return
   }
 
-  before = shares_due(@order, @histories, @settlements.size)
-  after = shares_due(@order, settled, @settlements.size + 1)
   proof all_is_due_at_last(@order, @histories, @settlements.size)
   proof all_is_due_at_last(@order, settled, @settlements.size + 1)
   proof shares_grow(@order, @histories, settled)
-  var refunds = List<Cents>()
-  for payment in 0..after.size {
-    invariant refunds.size == payment
-    invariant every done in 0..payment { refunds[done] == after[done] - before[done] }
-
-    refunds.push(after[payment] - before[payment])
-  }
+  refunds = @next_refunds(refund_due(@order, settled, @settlements.size + 1))
 
   // What was due after each earlier settlement stays as it was.
   prove every count in 0..=@settlements.size {
@@ -364,17 +356,23 @@ fn settled_histories(pairs: [History], answers: [Answer?], settlement: Size) -> 
   settled
 }
 
-// Returns all that each payment should have back after the first `count` settlements.
-fn shares_due(order: Order, pairs: [History], count: Size) -> List<Cents> {
+// Returns all that the customer should have back after the first `count` settlements.
+fn refund_due(order: Order, pairs: [History], count: Size) -> Cents {
   require pairs.size == order.prices.size
-  claim result.size == order.paid.size
-  claim every payment in 0..result.size {
-    result[payment] == shares.share(due_after(order, pairs, count), order.paid, payment)
-  }
+  claim result == due_after(order, pairs, count)
 
   kept = pairs.map(history => history.is_kept_after(count))
-  price = pricing.bill(order.prices, kept, order.sale.offers).total()
-  shares.spread(order.paid.sum() - price, order.paid)
+  order.paid.sum() - pricing.bill(order.prices, kept, order.sale.offers).total()
+}
+
+// Returns what each payment would get from a settlement that brings the order's refunds to `total`.
+pub fn Account.next_refunds(self, total: Cents) -> List<Cents> {
+  before = List.filled_by<Cents>(
+    @order.paid.size,
+    payment => @settlements.sum(settlement => settlement.refunds[payment]),
+  )
+  after = shares.allot(total, @order.paid, before, none)
+  List.filled_by<Cents>(after.size, payment => after[payment] - before[payment])
 }
 
 // ## Work for the servers

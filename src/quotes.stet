@@ -26,20 +26,8 @@ pub fn quote(account: Account, stock: Stock) -> Quote {
   order = account.order
   kept = account.histories.map(history => stays_paid_for(history.state, stock))
   bill = pricing.bill(order.prices, kept, order.sale.offers)
-  due = shares.spread(order.paid.sum() - bill.total(), order.paid)
-  var refunds = List<Cents>()
-  for payment, cents in due {
-    invariant refunds.size == payment
-    invariant every done in 0..payment { refunds[done] == quoted_to(account, stock, done) }
-    invariant refunds.sum()
-      == due[..payment].sum()
-        - range_list(0, payment).sum(done => accounts.refunded_to(account.settlements, done))
-
-    refunds.push(cents - account.settlements.sum(settlement => settlement.refunds[payment]))
-  }
-
   proof accounts.refunds_add_up(account)
-  Quote { bill, refunds }
+  Quote { bill, refunds: account.next_refunds(order.paid.sum() - bill.total()) }
 }
 
 fn stays_paid_for(state: State, stock: Stock) -> Bool {

@@ -1,4 +1,5 @@
-// Spreads a refund over an order's payments, in proportion to what each paid.
+// Spreads a refund over an order's payments, in proportion to what each paid, unless the customer
+// has chosen one of them.
 //
 // It's always the order's whole refund so far that's spread, and a payment is sent what its share
 // has grown by. So no share may shrink as the refund grows, which rules out the usual trick of
@@ -7,22 +8,40 @@ part proofs/shares
 
 import ./money { Cents }
 
-pub fn spread(refund: Cents, paid: [Cents]) -> List<Cents> {
-  require refund <= paid.sum()
+// Returns each payment's share of `refund`, which includes what they've each `had` already. The
+// chosen payment gets all that's new, up to what it paid, and the others share the rest.
+pub fn allot(refund: Cents, paid: [Cents], had: [Cents], chosen: Size?) -> List<Cents> {
+  require had.size == paid.size, had.sum() <= refund <= paid.sum()
   claim result.size == paid.size
-  claim every at in 0..paid.size { result[at] == share(refund, paid, at) }
+  claim every payment in 0..paid.size {
+    result[payment] == allotment(refund, paid, had, chosen, payment)
+  }
+
   claim result.sum() == refund
 
-  var shares = List<Cents>(), refund_left = refund, paid_left: Int = paid.sum()
-  for at, cents in paid {
-    invariant shares.size == at and paid_left == paid[at..].sum() and refund_left <= paid_left
-    invariant shares.sum() + refund_left == refund
-    invariant every done in 0..at { shares[done] == share(refund, paid, done) }
-    invariant every later in at..paid.size {
-      share(refund, paid, later) == share(refund_left, paid[at..], later - at)
-    }
+  at = chosen else return spread(refund, paid, had)
+  var others_paid = copy paid, others_had = copy had
+  others_paid[at] = 0
+  others_had[at] = 0
 
-    part = proportion(refund_left, cents, paid_left)
+  part = min(refund - others_had.sum(), paid[at])
+  var shares = spread(refund - part, others_paid, others_had)
+  shares[at] = part
+  shares
+}
+
+fn spread(refund: Cents, paid: [Cents], had: [Cents]) -> List<Cents> {
+  require had.size == paid.size, had.sum() <= refund <= paid.sum()
+  claim result.size == paid.size
+  claim every at in 0..paid.size { result[at] == share_after(refund, paid, had, at) }
+  claim result.sum() == refund
+
+  var shares = List<Cents>(), refund_left = refund
+  var paid_left: Int = paid.sum(), had_later: Int = had.sum()
+  for at, cents in paid {
+    // A payment that was once chosen may have had more than its proportion, and it keeps that.
+    had_later -= had[at]
+    part = proportion(refund_left, cents, paid_left).clamp(had[at], refund_left - had_later)
     shares.push(part)
     refund_left -= part
     paid_left -= cents
@@ -47,6 +66,30 @@ pub spec fn share(refund: Int, paid: [Cents], at: Int) -> Int {
   if paid.size == 0 { return 0 }
   first = exact_proportion(refund, paid[0], paid.sum())
   if at <= 0 { first } else { share(refund - first, paid[1..], at - 1) }
+}
+
+// The same, as nearly as it can be without taking back what any payment has had.
+spec fn share_after(refund: Int, paid: [Cents], had: [Int], at: Int) -> Int {
+  if paid.size == 0 or had.size == 0 { return 0 }
+  first = first_share(refund, paid, had)
+  if at <= 0 { first } else { share_after(refund - first, paid[1..], had[1..], at - 1) }
+}
+
+spec fn first_share(refund: Int, paid: [Cents], had: [Int]) -> Int {
+  require paid.size > 0, had.size > 0
+
+  max(had[0], min(exact_proportion(refund, paid[0], paid.sum()), refund - had[1..].sum()))
+}
+
+// The chosen payment is filled first. The others share the rest as if it had paid nothing.
+pub spec fn allotment(refund: Int, paid: [Cents], had: [Int], chosen: Size?, at: Int) -> Int {
+  if chosen is some(first) and first < paid.size and first < had.size {
+    part = min(had[first] + refund - had.sum(), paid[first])
+    if at == first { return part }
+    return share_after(refund - part, paid.with_item_at(first, 0), had.with_item_at(first, 0), at)
+  }
+
+  share_after(refund, paid, had, at)
 }
 
 spec fn exact_proportion(refund: Int, paid: Int, total: Int) -> Int {

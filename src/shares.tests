@@ -1,22 +1,26 @@
+fn first_spread(refund: Cents, paid: [Cents]) -> List<Cents> {
+  allot(refund, paid, List.filled<Cents>(paid.size, 0), none)
+}
+
 test "a refund is spread in proportion to what was paid" {
-  expect spread(5_000, [7_500, 2_500]) == [3_750, 1_250]
-  expect spread(10_000, [7_500, 2_500]) == [7_500, 2_500]
-  expect spread(0, [7_500, 2_500]) == [0, 0]
+  expect first_spread(5_000, [7_500, 2_500]) == [3_750, 1_250]
+  expect first_spread(10_000, [7_500, 2_500]) == [7_500, 2_500]
+  expect first_spread(0, [7_500, 2_500]) == [0, 0]
 }
 
 test "odd cents go to the later payments" {
-  expect spread(1, [100, 100, 100]) == [0, 0, 1]
-  expect spread(2, [100, 100, 100]) == [0, 1, 1]
+  expect first_spread(1, [100, 100, 100]) == [0, 0, 1]
+  expect first_spread(2, [100, 100, 100]) == [0, 1, 1]
 }
 
 test "a payment of nothing gets nothing, wherever it comes" {
-  expect spread(7, [0, 10, 0]) == [0, 7, 0]
-  expect spread(0, [0]) == [0]
-  expect spread(0, []) == []
+  expect first_spread(7, [0, 10, 0]) == [0, 7, 0]
+  expect first_spread(0, [0]) == [0]
+  expect first_spread(0, []) == []
 }
 
 test "the largest amounts are spread exactly" {
-  expect spread(money.max_cents - 1, [money.max_cents - 5, 5]) == [money.max_cents - 6, 5]
+  expect first_spread(money.max_cents - 1, [money.max_cents - 5, 5]) == [money.max_cents - 6, 5]
 }
 
 test "a share is off its exact proportion by less than a cent for each payment" (
@@ -26,7 +30,42 @@ test "a share is off its exact proportion by less than a cent for each payment" 
   paid = amounts.map(amount => Cents(amount))
   total: Int = paid.sum()
   refund = Int(wanted) % (total + 1)
-  for at, part in spread(refund, paid) {
+  for at, part in first_spread(refund, paid) {
     expect (part * total - refund * paid[at]).abs() < max(paid.size * total, 1)
   }
+}
+
+test "the chosen payment gets all that's new" {
+  expect allot(5_000, [7_500, 2_500], [0, 0], 0) == [5_000, 0]
+  expect allot(5_000, [7_500, 2_500], [3_000, 1_000], 1) == [3_000, 2_000]
+}
+
+test "what the chosen payment has no room for is spread over the others" {
+  expect allot(8_100, [2_400, 7_200, 4_800], [0, 0, 0], 0) == [2_400, 3_420, 2_280]
+  expect allot(8_100, [2_400, 7_200, 4_800], [0, 0, 0], 1) == [300, 7_200, 600]
+  expect allot(8_100, [2_400, 7_200, 4_800], [300, 900, 600], 2) == [825, 2_475, 4_800]
+  expect allot(7, [0, 10], [0, 0], 0) == [0, 7]
+}
+
+test "a payment that was chosen earlier keeps what it has had" {
+  expect allot(10_000, [2_400, 7_200, 4_800], [2_400, 0, 0], 1) == [2_400, 7_200, 400]
+  expect allot(8_000, [2_400, 7_200, 4_800], [0, 0, 4_800], 0) == [2_400, 800, 4_800]
+}
+
+data Part { paid: u16, had: u16 }
+
+test "whatever each payment has had, two refunds are allotted as one would be" (
+  parts: List<Part>,
+  wanted: [u32; 2],
+  choice: u8,
+) {
+  paid = parts.map(part => Cents(part.paid))
+  had = parts.map(part => Cents(min(part.had, part.paid)))
+  chosen: Size? = if parts.is_empty() { none } else { choice % parts.size }
+  totals = wanted.map(cents => had.sum() + cents % (paid.sum() - had.sum() + 1)).sorted()
+
+  together = allot(totals[1], paid, had, chosen)
+  expect allot(totals[1], paid, allot(totals[0], paid, had, chosen), chosen) == together
+  expect together.sum() == totals[1]
+  for at, cents in together { expect had[at] <= cents <= paid[at] }
 }
