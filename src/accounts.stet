@@ -10,16 +10,19 @@ import ./pricing
 import ./scans { Scan, Tag }
 import ./shares
 
-// Returns that were settled together. It has what each of the order's payments gets back for them.
-pub data Settlement { refunds: List<Cents> }
+// Returns that were settled together. It has what each of the order's payments gets back for them,
+// and the payment that was chosen at the time.
+pub data Settlement { refunds: List<Cents>, chosen: Id? = none }
 
 // `histories` has one for each of the order's pairs. `confirmations` has the payment server's
-// reference for each payout that it has made, by the payout's key.
+// reference for each payout that it has made, by the payout's key. `chosen` is the payment that the
+// customer wants their refunds on.
 pub type Account {
   pub readonly order: Order,
   pub readonly histories: List<History>,
   pub readonly settlements: List<Settlement>,
   pub readonly confirmations: Map<Text, Text>,
+  pub readonly chosen: Id?,
 }
   claim @histories.size == @order.prices.size
   claim every settlement in @settlements { settlement.refunds.size == @order.paid.size }
@@ -89,6 +92,7 @@ pub type Refusal =
   | scanned_twice(Tag)
   | already_returned(Scan)
   | already_sold_out(Tag, ShoeSize)
+  | unknown_payment(Id)
 
 pub Refusal is Shown {
   fn text(self) -> Text {
@@ -101,6 +105,7 @@ pub Refusal is Shown {
       }
       :already_sold_out(tag, size) =>
         "{tag} has already been handed back for a refund, as size {size} is sold out"
+      :unknown_payment(id) => "this order has no payment with the id {id}"
     }
   }
 }
@@ -116,7 +121,7 @@ pub fn Account.open(take order: Order) -> Account {
     shares.no_refund_has_no_shares(order.paid, payment)
   }
 
-  Account { order, histories: pairs, settlements: [], confirmations: Map() }
+  Account { order, histories: pairs, settlements: [], confirmations: Map(), chosen: none }
 }
 
 // Puts a saved account back together. Returns none if its parts don't agree, since any refund that
@@ -126,17 +131,22 @@ pub fn Account.restore(
   take pairs: List<History>,
   take settlements: List<Settlement>,
   take confirmations: Map<Text, Text>,
+  take chosen: Id?,
 ) -> Account? {
   claim if result is some(account) {
     account.order == old order
       and account.histories == old pairs
       and account.settlements == old settlements
       and identical(account.confirmations, old confirmations)
+      and account.chosen == old chosen
   }
 
   if pairs.size != order.prices.size { return none }
   if not pairs.all(history => history.is_within(settlements.size)) { return none }
   if not settlements.all(settlement => settlement.refunds.size == order.paid.size) { return none }
+  if not is_allowed_choice(order, chosen) { return none }
+  if not settlements.all(settlement => is_allowed_choice(order, settlement.chosen)) { return none }
+  if chosen is none and settlements.any(settlement => settlement.chosen is not none) { return none }
 
   var before = List.filled<Cents>(order.paid.size, 0)
   proof nothing_is_due_at_first(order, pairs)
@@ -153,7 +163,8 @@ pub fn Account.restore(
       }
     }
 
-    after = shares.allot(refund_due(order, pairs, at + 1), order.paid, before, none)
+    total = refund_due(order, pairs, at + 1)
+    after = shares.allot(total, order.paid, before, order.find_payment(settlement.chosen))
     for payment, cents in settlement.refunds {
       if cents != after[payment] - before[payment] { return none }
     }
@@ -163,14 +174,29 @@ pub fn Account.restore(
 
   proof all_is_due_at_last(order, pairs, settlements.size)
   proof shares_grow(order, pairs, pairs)
-  account = Account { order, histories: pairs, settlements, confirmations: Map() }
+  account = Account { order, histories: pairs, settlements, confirmations: Map(), chosen }
   payout_keys = Set.of(account.unconfirmed_payouts().map(payout => payout.key))
   if not confirmations.all((key, _) => payout_keys.has(key)) { return none }
 
   Account { ..account, confirmations }
 }
 
+fn is_allowed_choice(order: Order, chosen: Id?) -> Bool {
+  chosen is none or order.find_payment(chosen) is not none
+}
+
 pub fn Account.id(self) -> Str { @order.sale.id }
+
+// Sends the refunds of later settlements to this payment, as far as it has room for them.
+pub fn Account.choose(edit self, id: Id) {
+  claim succeeds == any payment in @order.sale.payments { payment.id == id }
+  claim @chosen == if succeeds { id } else { old @chosen }
+  claim @histories == old @histories and @settlements == old @settlements
+  claim identical(@confirmations, old @confirmations)
+
+  if @order.find_payment(id) is none { fail Refusal.unknown_payment(id) }
+  @chosen = id
+}
 
 pub spec fn Account.has_taken_back(self, scan: Scan) -> Bool {
   any pair, bought in @order.sale.pairs {
@@ -335,7 +361,7 @@ pub fn Account.settle(edit self, answers: [Answer?]) {
   }
 
   @histories = settled
-  @settlements.push(Settlement { refunds })
+  @settlements.push(Settlement { refunds, chosen: @chosen })
 }
 
 fn settled_histories(pairs: [History], answers: [Answer?], settlement: Size) -> List<History> {
@@ -371,7 +397,7 @@ pub fn Account.next_refunds(self, total: Cents) -> List<Cents> {
     @order.paid.size,
     payment => @settlements.sum(settlement => settlement.refunds[payment]),
   )
-  after = shares.allot(total, @order.paid, before, none)
+  after = shares.allot(total, @order.paid, before, @order.find_payment(@chosen))
   List.filled_by<Cents>(after.size, payment => after[payment] - before[payment])
 }
 

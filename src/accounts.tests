@@ -86,11 +86,23 @@ test "a payout is owed until it's confirmed, and an exchange has none" {
   expect owed.join(", ") == "1001:2:gift-77 1250, 1001:3:visa-4242 2250, 1001:3:gift-77 750"
 }
 
+test "a choice stands until it's replaced, and moves no refund that's been allotted" {
+  var account = samples.account()
+  visit(edit account, "B")
+  account.choose("visa-4242")
+  expect account.choose(each<Id>("amex-1", "GIFT-77")) fails :unknown_payment(_)
+  visit(edit account, "C")
+
+  account.choose("gift-77")
+  visit(edit account, "A=45", :sold_out)
+  expect account.refunds() == [[3_750, 1_250], [3_000, 0], [6_750, 3_250]]
+}
+
 test "an account is restored only if its parts agree" {
   var account = samples.account()
   visit(edit account, "A=43", :reserved("R-1"))
   visit(edit account, "B")
-  restored = Account.restore(account.order, account.histories, account.settlements, Map())
+  restored = Account.restore(account.order, account.histories, account.settlements, Map(), none)
   expect restored == account
 
   refunds: List<List<Cents>> = each<List<List<Cents>>>(
@@ -103,8 +115,8 @@ test "an account is restored only if its parts agree" {
     [[money.max_cents, 0], [3_750, 1_250]],
   )
   damaged = refunds.map(cents => Settlement { refunds: cents })
-  expect Account.restore(account.order, account.histories, damaged, Map()) is none
-  expect Account.restore(account.order, [], account.settlements, Map()) is none
+  expect Account.restore(account.order, account.histories, damaged, Map(), none) is none
+  expect Account.restore(account.order, [], account.settlements, Map(), none) is none
 }
 
 test "a confirmation is restored only if its payout exists" {
@@ -112,16 +124,36 @@ test "a confirmation is restored only if its payout exists" {
   visit(edit account, "B")
   account.confirm(account.payouts(0)[1], "re_1")
   expect Account.restore(
-    account.order, account.histories, account.settlements, account.confirmations,
+    account.order, account.histories, account.settlements, account.confirmations, none,
   ) == account
 
   stray =
     Map.of_pairs<Text, Text>([(each("1001:2:gift-77", "1002:1:gift-77", "1001:1:amex-9"), "re_1")])
-  expect Account.restore(account.order, account.histories, account.settlements, stray) is none
+  expect Account.restore(account.order, account.histories, account.settlements, stray, none) is none
 }
 
 test "an exchange is restored only with its settlement" {
   var account = samples.account()
   visit(edit account, "A=43", :reserved("R-1"))
-  expect Account.restore(account.order, account.histories, [], Map()) is none
+  expect Account.restore(account.order, account.histories, [], Map(), none) is none
+}
+
+test "a refund is restored only with the choice that it followed" {
+  var account = samples.account()
+  account.choose("visa-4242")
+  visit(edit account, "B")
+
+  earlier = each<Id?>(none, "visa-4242", "gift-77", "amex-1")
+  latest = each<Id?>(none, "visa-4242", "gift-77", "amex-1")
+  settlement = Settlement { ..account.settlements[0], chosen: earlier }
+  restored = Account.restore(account.order, account.histories, [settlement], Map(), latest)
+  expect (restored is not none)
+    == (earlier == "visa-4242" and latest is some("visa-4242" | "gift-77"))
+}
+
+test "a refund that was spread isn't restored with a payment that the order doesn't have" {
+  var account = samples.account()
+  visit(edit account, "B")
+  settlement = Settlement { ..account.settlements[0], chosen: "amex-1" }
+  expect Account.restore(account.order, account.histories, [settlement], Map(), "gift-77") is none
 }

@@ -401,7 +401,8 @@ test "every line of a statement tells what happened" (shop: Shop, visits: List<V
 
     // An account that's sound is never taken for a damaged one.
     order = Order.of(account.order.sale)
-    expect Account.restore(order, account.histories, account.settlements, account.confirmations)
-      == account
+    expect Account.restore(
+      order, account.histories, account.settlements, account.confirmations, account.chosen,
+    ) == account
   }
 }

@@ -114,6 +114,11 @@ pub fn Order.of(take sale: Sale) -> Order {
   Order { sale, prices, paid }
 }
 
+// Returns none if no payment has this id.
+pub fn Order.find_payment(self, id: Id?) -> Size? {
+  @sale.payments.find_where(payment => payment.id == id)
+}
+
 fn repeated(ids: [Id]) -> Id? {
   claim if result is none { ids.all_distinct(id => id) }
 

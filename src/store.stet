@@ -44,6 +44,7 @@ data Saved {
   histories: List<History>,
   settlements: List<Settlement>,
   confirmations: Map<Text, Text>,
+  chosen: Id?,
 }
 
 Saved is Json { is_saved = true }
@@ -53,6 +54,7 @@ spec fn Saved.describes(self, account: Account) -> Bool {
     and @histories == account.histories
     and @settlements == account.settlements
     and identical(@confirmations, account.confirmations)
+    and @chosen == account.chosen
 }
 
 // Adding the same order again keeps its returns.
@@ -115,7 +117,7 @@ pub fn Store.load(self, id: Id) -> Account {
   io.sync_parent(@file(id))
 
   saved = json.decode_saved<Saved>(contents) catch e { fail Damaged { order: id, reason: "{e}" } }
-  Saved { sale, histories, settlements, confirmations } = take saved
+  Saved { sale, histories, settlements, confirmations, chosen } = take saved
 
   // On a disk that ignores case, this is how another order's file turns up.
   if sale.id != id {
@@ -129,7 +131,7 @@ pub fn Store.load(self, id: Id) -> Account {
     fail Damaged { order: id, reason: "its pairs aren't dearest first" }
   }
 
-  Account.restore(order, histories, settlements, confirmations)
+  Account.restore(order, histories, settlements, confirmations, chosen)
     else fail Damaged { order: id, reason: "its refunds don't match its returns" }
 }
 
@@ -144,6 +146,7 @@ pub fn Store.save(self, account: Account) {
         histories: account.histories,
         settlements: account.settlements,
         confirmations: account.confirmations,
+        chosen: account.chosen,
       })
     }
   }
@@ -153,6 +156,7 @@ pub fn Store.save(self, account: Account) {
     histories: account.histories,
     settlements: account.settlements,
     confirmations: account.confirmations,
+    chosen: account.chosen,
   }
 
   io.save(@file(account.order.sale.id), json.encode(saved))
