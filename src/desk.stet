@@ -21,8 +21,9 @@ pub NotAsAgreed is Shown {
 }
 
 // Takes back all of the scanned pairs or none, and then does all that it can of the order's
-// unfinished work. `agreed` is the refund that the customer expects if every size is in stock.
-pub fn Desk.settle(self, id: Id, scanned: [Scan], agreed: Amount?) -> Account {
+// unfinished work. `agreed` is the refund that the customer expects if every size is in stock, and
+// `chosen` is the payment that they want their refunds on from now on.
+pub fn Desk.settle(self, id: Id, scanned: [Scan], agreed: Amount?, chosen: Id?) -> Account {
   // The servers are only asked for work that's on the disk, where a later run will find it.
   claim before Desk.ask_warehouse(_, asked) {
     last Store.save(_, saved) returned _ and identical(saved, asked)
@@ -128,6 +129,7 @@ pub fn Desk.settle(self, id: Id, scanned: [Scan], agreed: Amount?) -> Account {
   _lock = @store.lock(id)
   var account = @store.load(id)
   intake = account.take_back_all(scanned)
+  if chosen is some(payment) { account.choose(payment) }
 
   // A command that's run again takes nothing back, and its refund may have been allotted already.
   if agreed is some(amount) and not intake.taken.is_empty() {

@@ -53,9 +53,10 @@ claim before Store.add(_, order) { keys.all_fit(order.sale) }
 // An order is locked before it's saved. That the lock is still held then is only tested.
 claim before Store.save(_, saving) { Store.lock(_, saving.order.sale.id) returned _ }
 
-// Accounts are only changed at the desk, whose claims say when. A quote tries its scans on one that
-// it can't save.
+// Accounts are only changed at the desk, whose claims say when. A quote tries its scans and its
+// choice on one that it can't save.
 claim never uses Account.take_back except [Desk.settle, quote]
+claim never uses Account.choose except [Desk.settle, quote]
 claim never uses Account.settle except [Desk.settle]
 claim never uses Account.confirm except [Desk.settle]
 
@@ -64,20 +65,26 @@ type Command =
   // add an order from a JSON file
   | add(file: cli.File)
   // print what settle would do; to hold it to that refund, give it --agreed AMOUNT
-  | quote(order: Id, pairs: Scans)
-  // take pairs back: TAG for a refund, TAG=SIZE for an exchange
+  | quote(order: Id, pairs: Scans, QuoteTerms)
+  // take pairs back: TAG for a refund, TAG=SIZE for an exchange; --to PAYMENT directs refunds
   | settle(order: Id, pairs: Scans, Terms)
   // finish every order's unconfirmed exchanges and refunds
   | resume
   // print an order's statement
   | show(order: Id)
 
+data QuoteTerms {
+  to: Id?,  // suppose that refunds go to this card or voucher, up to what it paid
+}
+
 data Terms {
   agreed: Amount?,  // go ahead only if this is still the refund in the quote's first section
+  to: Id?,          // send this and later refunds to this card or voucher, up to what it paid
 }
 
 Command is cli.Cli
-Terms is cli.Cli { agreed as "--agreed AMOUNT" }
+QuoteTerms is cli.Cli { to as "--to PAYMENT" }
+Terms is cli.Cli { agreed as "--agreed AMOUNT", to as "--to PAYMENT" }
 
 type Scans = List<Scan> where it.size > 0
 
@@ -104,13 +111,14 @@ fn add(orders_store: Store, file: Path) {
 }
 
 // It needs no lock, since each save replaces an order's file all at once.
-fn quote(orders_store: Store, id: Id, scanned: [Scan]) {
+fn quote(orders_store: Store, id: Id, scanned: [Scan], chosen: Id?) {
   // A quote changes no file, takes no lock and calls no server.
   claim never uses files except [io.read, io.sync_parent]
   claim never uses network
 
   var account = orders_store.load(id)
   intake = account.take_back_all(scanned)
+  if chosen is some(payment) { account.choose(payment) }
   desk.note_repeats(intake.repeated.filter(tag => not intake.taken.has(tag)))
   io.write_stdout(statements.quote(account))
 }
@@ -119,8 +127,8 @@ fn open_desk(take orders_store: Store) -> Desk {
   Desk { store: orders_store, warehouse: warehouse.configured(), payments: payments.configured() }
 }
 
-fn settle(returns_desk: Desk, id: Id, scanned: [Scan], agreed: Amount?) -> u8 {
-  account = returns_desk.settle(id, scanned, agreed)
+fn settle(returns_desk: Desk, id: Id, scanned: [Scan], agreed: Amount?, chosen: Id?) -> u8 {
+  account = returns_desk.settle(id, scanned, agreed, chosen)
   var exit_code: u8 = if account.is_finished() { done } else { unfinished }
   io.write_stdout(statements.statement(account)) catch e {
     exit_code = report(failed, "order {id} is saved, but its statement wasn't printed: {e}")
@@ -155,7 +163,7 @@ fn resume(returns_desk: Desk) -> u8 {
 
     outcome = {
       if returns_desk.store.load(id).is_finished() { continue }
-      settle(returns_desk, id, [], agreed: none)
+      settle(returns_desk, id, [], agreed: none, chosen: none)
     } catch e {
       match e {
         io.Error { reason: :busy, .. } =>
@@ -175,8 +183,9 @@ fn run(command: Command) -> u8 {
   orders_store = Store.open(settings.path("RETURNS_DIR") else "data", lock_wait)
   match command {
     :add(file) => add(orders_store, file.path())
-    :quote(id, scanned) => quote(orders_store, id, scanned)
-    :settle(id, scanned, terms) => return settle(open_desk(orders_store), id, scanned, terms.agreed)
+    :quote(id, scanned, terms) => quote(orders_store, id, scanned, terms.to)
+    :settle(id, scanned, terms) =>
+      return settle(open_desk(orders_store), id, scanned, terms.agreed, terms.to)
     :resume => return resume(open_desk(orders_store))
     :show(id) => io.write_stdout(statements.statement(orders_store.load(id)))
   }

@@ -1072,6 +1072,132 @@ test "the help shows quotes and agreed amounts" {
   })
 }
 
+// ## Chosen payments
+
+fn refunds_made() -> Text {
+  Peers.refunds.map(made => "{made.payment} {made.cents}").join(", ")
+}
+
+// Returns the lines of a quote that name a payment, without their padding.
+fn quoted_shares(arguments: Str) -> Text {
+  run = run_command("quote 1001 {arguments}")
+  expect run.exit_code == 0
+  lines = run.stdout.lines().filter(line => line.starts_with("    to "))
+  lines.map(line => line.words().list()[2..].join(" ")).join(", ")
+}
+
+test "a refund goes to the chosen payment, and so do later ones until another is chosen" {
+  with_desk(() => {
+    run = run_command("settle 1001 B --to visa-4242{each("", " --agreed 50.00")}")
+    expect run == run_command("show 1001") and not run.stdout.contains("to voucher")
+    expect run_command("add order.json").exit_code == 0
+
+    expect quoted_shares("C --to gift-77") == "gift-77 30.00"
+    expect quoted_shares("C") == "visa-4242 30.00"
+    expect run_command("settle 1001 C").exit_code == 0
+    expect refunds_made() == "visa-4242 5000, visa-4242 3000"
+    expect_statement_to_be_true()
+  })
+}
+
+test "resume sends a sold-out size's refund to the chosen payment" {
+  with_desk(() => {
+    (chosen, made) =
+      each(("visa-4242", "visa-4242 7000"), ("gift-77", "visa-4242 2500, gift-77 4500"))
+    Peers.lose_count_of("TRAIL")
+    expect run_command("settle 1001 A=45 --to {chosen}").exit_code == 3
+    Peers.recover()
+    expect run_command("resume").exit_code == 0 and refunds_made() == made
+  })
+}
+
+test "a chosen payment gets no more than it paid, even while that's owed, and no cent is lost" {
+  with_desk(() => {
+    Peers.decline("gift-77")
+    expect quoted_shares("B --to gift-77") == "visa-4242 5.00, gift-77 45.00"
+    expect run_command("settle 1001 B --to gift-77 --agreed 50.00").exit_code == 3
+    expect quoted_shares("C") == "visa-4242 30.00"
+    expect run_command("settle 1001 C").exit_code == 3
+
+    Peers.recover()
+    expect run_command("resume").exit_code == 0
+    expect refunds_made() == "visa-4242 500, visa-4242 3000, gift-77 4500"
+    expect_statement_to_be_true()
+  })
+}
+
+test "a repeated scan saves its choice, and moves no refund that's still owed" {
+  with_desk(() => {
+    Peers.decline("gift-77")
+    expect run_command("settle 1001 B").exit_code == 3
+    expect quoted_shares("C --to visa-4242") == "visa-4242 30.00"
+    expect quoted_shares("B --to visa-4242") == ""
+    expect run_command("settle 1001 B --to visa-4242{each("", " --agreed 9.99")}").exit_code == 3
+
+    Peers.recover()
+    expect run_command("settle 1001 C").exit_code == 0
+    expect refunds_made() == "visa-4242 3750, gift-77 1250, visa-4242 3000"
+  })
+}
+
+test "a quote supposes a choice in each of its sections, and doesn't save it" {
+  with_desk(() => {
+    before = disk_contents()
+    stdout = """
+      Quote on order 1001 for Ann Lee
+
+      If you go ahead
+        B City Loafer, size 41                    80.00  to be returned
+        Offer unwound: Second pair 50% off       -10.00
+        Offer unwound: Spend 200.00, save 20.00  -20.00
+        Refund                                    50.00
+          to card visa-4242                       50.00
+        Price of what you keep                   130.00
+
+      """
+    expect run_command("quote 1001 B --to visa-4242") == CommandResult { stdout }
+    expect quoted_shares("B") == "visa-4242 37.50, gift-77 12.50"
+    expect quoted_shares("C --to gift-77") == "gift-77 40.00"
+    expect quoted_shares("A=45 C --to visa-4242") == "visa-4242 40.00, visa-4242 100.00"
+    expect quoted_shares("A=43 --to visa-4242") == "visa-4242 70.00"
+    expect disk_contents() == before
+  })
+}
+
+test "an unknown payment is reported after a refused scan, and ahead of a wrong amount" {
+  with_desk(() => {
+    expect run_command("settle 1001 C --to gift-77").exit_code == 0
+    before = (disk_contents(), Peers.calls)
+    command = each("quote 1001", "settle 1001", "settle --agreed 1.00 1001")
+    expect run_command("{command} {each("B", "C")} --to amex-1")
+      == failure(1, "nothing was taken back: this order has no payment with the id amex-1")
+    expect run_command("{command} Z --to amex-1")
+      == failure(1, "nothing was taken back: this order has no pair with the tag Z")
+    for malformed in ["", "''", "'visa 4242'"] {
+      run = run_command("{command} Z --to {malformed}")
+      expect run.exit_code == 2 and run.stderr.contains("--to")
+    }
+
+    expect (disk_contents(), Peers.calls) == before
+  })
+}
+
+test "a refused command saves no choice" {
+  with_desk(() => {
+    before = disk_contents()
+    expect run_command("settle 1001 B Z --to visa-4242").exit_code == 1
+    expect run_command("settle 1001 B --to gift-77 --agreed 45.00")
+      == not_as_agreed("50.00", "45.00")
+    expect disk_contents() == before and Peers.calls == 0
+  })
+}
+
+test "the help shows how to choose a payment" {
+  with_empty_desk(() => {
+    expect run_command("{each("", "quote ", "settle ")}--help").stdout.contains("--to PAYMENT")
+  })
+}
+
 // ## Resuming
 
 test "resume finishes what the servers didn't answer, and then has nothing to do" {
