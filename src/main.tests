@@ -1074,13 +1074,13 @@ test "the help shows quotes and agreed amounts" {
 
 // ## Chosen payments
 
-fn refunds_made() -> Text {
-  Peers.refunds.map(made => "{made.payment} {made.cents}").join(", ")
+fn refunds_made(since: Size = 0) -> Text {
+  Peers.refunds[since..].map(made => "{made.payment} {money.format(made.cents)}").join(", ")
 }
 
 // Returns the lines of a quote that name a payment, without their padding.
-fn quoted_shares(arguments: Str) -> Text {
-  run = run_command("quote 1001 {arguments}")
+fn quoted_shares(arguments: Str, order: Str = "1001") -> Text {
+  run = run_command("quote {order} {arguments}")
   expect run.exit_code == 0
   lines = run.stdout.lines().filter(line => line.starts_with("    to "))
   lines.map(line => line.words().list()[2..].join(" ")).join(", ")
@@ -1095,7 +1095,7 @@ test "a refund goes to the chosen payment, and so do later ones until another is
     expect quoted_shares("C --to gift-77") == "gift-77 30.00"
     expect quoted_shares("C") == "visa-4242 30.00"
     expect run_command("settle 1001 C").exit_code == 0
-    expect refunds_made() == "visa-4242 5000, visa-4242 3000"
+    expect refunds_made() == "visa-4242 50.00, visa-4242 30.00"
     expect_statement_to_be_true()
   })
 }
@@ -1103,7 +1103,7 @@ test "a refund goes to the chosen payment, and so do later ones until another is
 test "resume sends a sold-out size's refund to the chosen payment" {
   with_desk(() => {
     (chosen, made) =
-      each(("visa-4242", "visa-4242 7000"), ("gift-77", "visa-4242 2500, gift-77 4500"))
+      each(("visa-4242", "visa-4242 70.00"), ("gift-77", "visa-4242 25.00, gift-77 45.00"))
     Peers.lose_count_of("TRAIL")
     expect run_command("settle 1001 A=45 --to {chosen}").exit_code == 3
     Peers.recover()
@@ -1121,7 +1121,7 @@ test "a chosen payment gets no more than it paid, even while that's owed, and no
 
     Peers.recover()
     expect run_command("resume").exit_code == 0
-    expect refunds_made() == "visa-4242 500, visa-4242 3000, gift-77 4500"
+    expect refunds_made() == "visa-4242 5.00, visa-4242 30.00, gift-77 45.00"
     expect_statement_to_be_true()
   })
 }
@@ -1136,7 +1136,7 @@ test "a repeated scan saves its choice, and moves no refund that's still owed" {
 
     Peers.recover()
     expect run_command("settle 1001 C").exit_code == 0
-    expect refunds_made() == "visa-4242 3750, gift-77 1250, visa-4242 3000"
+    expect refunds_made() == "visa-4242 37.50, gift-77 12.50, visa-4242 30.00"
   })
 }
 
@@ -1189,6 +1189,67 @@ test "a refused command saves no choice" {
     expect run_command("settle 1001 B --to gift-77 --agreed 45.00")
       == not_as_agreed("50.00", "45.00")
     expect disk_contents() == before and Peers.calls == 0
+  })
+}
+
+table Destination | option: Str {
+  unchanged       | ""
+  gift            | "--to gift-77"
+  visa            | "--to visa-4242"
+  amex            | "--to amex-9"
+}
+
+test "whatever is chosen at each visit, it's paid as quoted, and in the end all is paid back" {
+  with_two_orders(() => {
+    for (scan, cents) in [("A", 4_500), ("B=45", 8_100), ("C", 1_800)] {
+      arguments = "{scan} {each(Destination.all).option}"
+      quoted = quoted_shares(arguments, "1002")
+      since = Peers.refunds.size
+      expect run_command("settle 1002 {arguments}").exit_code == 0
+      expect refunds_made(since) == quoted
+      expect Peers.refunds[since..].sum(made => made.cents) == cents
+    }
+
+    expect Peers.refunded("1002") == [2_400, 7_200, 4_800]
+    expect_statement_to_be_true("1002")
+  })
+}
+
+test "whatever fails, a scan is never saved without its choice, nor a choice without its scan" {
+  with_desk(() => {
+    _ = simulate(() => run_command("settle 1001 B=45 --to visa-4242"))
+    expect run_command("resume").exit_code == 0
+    was_saved = not Peers.refunds.is_empty()
+    expect run_command("settle 1001 C").exit_code == 0
+    expect Peers.refunded() == if was_saved { [8_000, 0] } else { [3_000, 1_000] }
+    expect_statement_to_be_true()
+  })
+}
+
+test "whatever fails, a customer who then chooses another payment is refunded once" {
+  with_desk(() => {
+    _ = simulate(() => run_command("settle 1001 B --to gift-77"))
+    was_allotted = run_command("show 1001").stdout.contains("Settlement 1")
+    expect run_command("settle 1001 B --to visa-4242").exit_code == 0
+    expect Peers.refunded() == if was_allotted { [500, 4_500] } else { [5_000, 0] }
+    expect_statement_to_be_true()
+  })
+}
+
+test "no other desk's choice can get in between a choice and its refund" {
+  with_desk(() => {
+    operation = each(1..=60)
+    (run, rival) = sim.pause_at_file_operation(
+      operation,
+      5s,
+      () => run_command("settle 1001 B --to visa-4242"),
+      _ => run_command("settle 1001 C --to gift-77"),
+    )
+
+    if operation == 60 { expect rival is none }  // So no operation was left out.
+    expect (rival else run_command("settle 1001 C --to gift-77")).exit_code == 0
+    expect run.exit_code == 0
+    expect refunds_made() is "visa-4242 50.00, gift-77 30.00" | "gift-77 40.00, visa-4242 40.00"
   })
 }
 

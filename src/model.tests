@@ -13,7 +13,8 @@ type Position = Int where 0 <= it <= 4
 type Generation = Int where 0 <= it <= 2
 type Stock = in_stock | gone | unknown_size | no_answer
 type Request = money_back | smaller | larger
-type Step = hand_back(Position, Generation, Request) | settle(Stock)
+type Choice = card | gift
+type Step = hand_back(Position, Generation, Request) | settle(Stock) | choose(Choice)
 
 table wish_for(request: Request) -> Wish {
   :money_back => :refund
@@ -76,6 +77,20 @@ fn Shop.due(self, refunded: Set<Int>) -> (Int, Int) {
   (to_card, due - to_card)
 }
 
+// The same, once they've had these amounts and the customer may have chosen one of them.
+fn Shop.due_after(self, had: (Int, Int), chosen: Choice?, refunded: Set<Int>) -> (Int, Int) {
+  total = @price_without(Set())
+  card = total * @by_card / 100
+  due = total - @price_without(refunded)
+  to_card = match chosen {
+    none => @due(refunded).0
+    some(:card) => min(due - had.1, card)
+    some(:gift) => max(had.0, due - (total - card))
+  }
+
+  (to_card, due - to_card)
+}
+
 fn Shop.order(self) -> Order {
   total = @price_without(Set())
   card = total * @by_card / 100
@@ -134,6 +149,8 @@ test "an account agrees with the model after every step" (shop: Shop, steps: Lis
   var account = Account.open(shop.order())
   var generations = [0; 5], refunded = Set<Int>()
   var waiting = Map<Int, Request>(), turned_down = Map<Int, Request>()
+  var had = (0, 0), chosen: Choice? = none
+  may_choose = each(false, true)
   for step in steps {
     match step {
       :hand_back(position, generation, request) => {
@@ -148,6 +165,10 @@ test "an account agrees with the model after every step" (shop: Shop, steps: Lis
           waiting[position] = request
           _ = turned_down.swap_remove(position)
         }
+      }
+      :choose(choice) => if may_choose {
+        account.choose(choice.name)
+        chosen = choice
       }
       :settle(stock) => {
         account.settle(List.filled(5, stock.answer("R")))
@@ -165,7 +186,8 @@ test "an account agrees with the model after every step" (shop: Shop, steps: Lis
       }
     }
 
-    expect (got_back(account, 0), got_back(account, 1)) == shop.due(refunded)
+    had = shop.due_after(had, chosen, refunded)
+    expect (got_back(account, 0), got_back(account, 1)) == had
     expect account.turned_down().size == turned_down.size
     expect_to_add_up(statements.statement(account))
   }
@@ -209,6 +231,8 @@ data Diary {
   past: List<Text>,
   settlement_count: Int = 0,
   refunded: Set<Int> = Set(),
+  chosen: Choice? = none,
+  allotted: (Int, Int) = (0, 0),  // to the card and the voucher
 }
 
 fn line_with(label: Str, cents: Int) -> Text { "{label}|{money.format(cents)}" }
@@ -253,8 +277,6 @@ fn Diary.priced_lines(self) -> List<Text> {
   lines
 }
 
-fn Diary.due(self) -> (Int, Int) { @shop.due(@refunded) }
-
 // Only the card's refunds get confirmed.
 fn Diary.settle(edit self, answer: Answer?) {
   before = copy self
@@ -292,8 +314,9 @@ fn Diary.settle(edit self, answer: Answer?) {
   }
 
   @settlement_count += 1
-  card = @due().0 - before.due().0
-  gift = @due().1 - before.due().1
+  @allotted = @shop.due_after(before.allotted, @chosen, @refunded)
+  card = @allotted.0 - before.allotted.0
+  gift = @allotted.1 - before.allotted.1
   lines.push(line_with("Refund", card + gift))
   if card > 0 {
     lines.push(line_with("to card card", card) + "|sent, reference re_{@settlement_count}")
@@ -329,7 +352,7 @@ fn Diary.lines(self) -> List<Text> {
   lines.push("Kept")
   lines += @priced_lines()
   lines.push(line_with("Price of what you keep", @shop.price_without(@refunded)))
-  lines.push(line_with("Refunds in all", @due().0 + @due().1))
+  lines.push(line_with("Refunds in all", @allotted.0 + @allotted.1))
   lines
 }
 
@@ -372,10 +395,11 @@ fn unpadded(statement: Str) -> List<Text> {
 }
 
 // A customer hands back the pair that they have now, so that long chains of exchanges are common.
-data Visit { position: Position, wants_exchange: Bool, stock: Stock? }
+data Visit { position: Position, wants_exchange: Bool, stock: Stock?, choice: Choice? }
 
 test "every line of a statement tells what happened" (shop: Shop, visits: List<Visit>) {
   var account = Account.open(shop.order()), diary = Diary.new(shop)
+  may_choose = each(false, true)
   for number, visit in visits {
     if diary.shoes.is_empty() { break }
     edit shoe = diary.shoes[visit.position % diary.shoes.size]
@@ -385,6 +409,11 @@ test "every line of a statement tells what happened" (shop: Shop, visits: List<V
       expect account.take_back(Scan { tag, wish })
       shoe.wish = wish
       shoe.mistyped = none
+    }
+
+    if may_choose and visit.choice is some(choice) {
+      account.choose(choice.name)
+      diary.chosen = choice
     }
 
     expect unpadded(statements.quote(account)) == diary.quote_lines()

@@ -128,13 +128,14 @@ def quoted_refund(quote):
     return re.search(r"^  Refund +(\S+)$", quote, re.MULTILINE)[1]
 
 
-def test_a_huge_order(pair_count=10_000, payment_count=100):
+# Returns what each payment paid.
+def add_huge_order(order, pair_count, payment_count):
     prices = [10_000 + 2 * i for i in range(pair_count)]
     total = sum(prices) - sum(prices[::-1][1::2]) // 2
     paid = {f"p{i}": total // payment_count for i in range(payment_count)}
     paid["p0"] += total % payment_count
     pathlib.Path("huge.json").write_text(json.dumps({
-        "id": "huge",
+        "id": order,
         "customer": "Marching Band",
         "pairs": [
             {"tag": f"T{i}", "sku": "BOOT", "name": "Boot", "size": "42", "cents": cents}
@@ -144,10 +145,18 @@ def test_a_huge_order(pair_count=10_000, payment_count=100):
         "payments": [{"id": name, "kind": "card", "cents": cents} for name, cents in paid.items()],
     }))
     returns("add", "huge.json")
+    return paid
 
-    quote = returns("quote", "huge", *[f"T{i}=43" for i in range(pair_count)])
+
+def quoted_shares(quote):
     shares = re.findall(r"to card (\S+) +(\S+)", quote)
-    assert {name: int(re.sub("[,.]", "", amount)) for name, amount in shares} == paid
+    return {name: int(re.sub("[,.]", "", amount)) for name, amount in shares}
+
+
+def test_a_huge_order(pair_count=10_000, payment_count=100):
+    paid = add_huge_order("huge", pair_count, payment_count)
+    quote = returns("quote", "huge", *[f"T{i}=43" for i in range(pair_count)])
+    assert quoted_shares(quote) == paid
 
     # A fifth of the pairs are exchanged, at the second try. Then eight desks take everything back at
     # the same time.
@@ -167,10 +176,23 @@ def test_a_huge_order(pair_count=10_000, payment_count=100):
     assert returns("resume") == ""
 
 
+def test_choices_on_a_huge_order(pair_count=10_000, payment_count=100):
+    paid = add_huge_order("choosy", pair_count, payment_count)
+    quoted = collections.Counter()
+    for visit, chosen in enumerate(["p99", "p0", "p50"]):
+        arguments = ["choosy", *[f"T{i}" for i in range(visit, pair_count, 3)], "--to", chosen]
+        quoted.update(quoted_shares(returns("quote", *arguments)))
+        returns("settle", *arguments)
+        assert refunded("choosy") == quoted and quoted[chosen] == paid[chosen]
+    assert refunded("choosy") == paid
+
+
 test_no_command_starts_a_folder_of_orders()
 os.mkdir("data")
 test_the_example()
 test_a_mistyped_size()
 test_an_old_order_with_long_ids()
 test_a_desk_locks_a_file_that_other_desks_can_open()
+test_a_quote_neither_waits_nor_writes()
 test_a_huge_order()
+test_choices_on_a_huge_order()
