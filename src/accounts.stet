@@ -27,20 +27,14 @@ pub type Account {
   claim @histories.size == @order.prices.size
   claim every settlement in @settlements { settlement.refunds.size == @order.paid.size }
 
-  // What a payment has got back depends on which pairs are kept, and not on how the others came
-  // back.
-  claim every payment in 0..@order.paid.size {
-    refunded_to(@settlements, payment)
-      == shares.share(due(@order, @histories), @order.paid, payment)
-  }
-
-  // That was so before each settlement too, so a settlement's amounts follow from its returns.
+  // A settlement's amounts follow from its returns, its choice and the settlements before it.
   claim every history in @histories { history.is_within(@settlements.size) }
-  claim every count in 0..@settlements.size {
-    every payment in 0..@order.paid.size {
-      refunded_to(@settlements[..count], payment)
-        == shares.share(due_after(@order, @histories, count), @order.paid, payment)
-    }
+  claim is_allotted_in_turn(@order, @histories, @settlements, @settlements.size)
+
+  // Until a payment is chosen, every refund is spread.
+  claim is_allowed_choice(@order, @chosen)
+  claim if @chosen is none {
+    every settlement in @settlements { settlement.chosen is none }
   }
 
   // No card or voucher gets back more than it paid.
@@ -73,6 +67,52 @@ pub spec fn is_payout_key(order: Order, settlement_count: Int, key: Str) -> Bool
 
 pub spec fn refunded_to(settlements: [Settlement], payment: Int) -> Int {
   settlements.sum(settlement => settlement.refunds.get(payment) else 0)
+}
+
+pub spec fn refunded_to_each(order: Order, settlements: [Settlement]) -> [Int] {
+  claim result.size == order.paid.size
+  claim every payment in 0..result.size { result[payment] == refunded_to(settlements, payment) }
+
+  range_list(0, order.paid.size).map(payment => refunded_to(settlements, payment))
+}
+
+// All that a payment has back, once the settlement after these has brought the refunds to `total`.
+pub spec fn allotment(
+  order: Order,
+  earlier: [Settlement],
+  chosen: Id?,
+  total: Int,
+  payment: Int,
+) -> Int {
+  shares.allotment(
+    total,
+    order.paid,
+    refunded_to_each(order, earlier),
+    order.find_payment(chosen),
+    payment,
+  )
+}
+
+// Each of the first `count` settlements has just those amounts.
+spec fn is_allotted_in_turn(
+  order: Order,
+  pairs: [History],
+  settlements: [Settlement],
+  count: Size,
+) -> Bool {
+  require count <= settlements.size
+
+  every at in 0..count {
+    every payment in 0..order.paid.size {
+      refunded_to(settlements[..at + 1], payment) == allotment(
+        order,
+        settlements[..at],
+        settlements[at].chosen,
+        due_after(order, pairs, at + 1),
+        payment,
+      )
+    }
+  }
 }
 
 // All that the customer should have back: what they paid, less the price of what they keep.
@@ -111,16 +151,12 @@ pub Refusal is Shown {
 }
 
 pub fn Account.open(take order: Order) -> Account {
-  claim result.order == old order and result.settlements.is_empty()
+  claim result.order == old order and result.settlements.is_empty() and result.chosen is none
   claim every history in result.histories {
     history.state is :kept and history.exchanges.is_empty()
   }
 
   pairs = order.prices.map(_ => History.new())
-  prove every payment in 0..order.paid.size { shares.share(0, order.paid, payment) == 0 } by {
-    shares.no_refund_has_no_shares(order.paid, payment)
-  }
-
   Account { order, histories: pairs, settlements: [], confirmations: Map(), chosen: none }
 }
 
@@ -149,20 +185,15 @@ pub fn Account.restore(
   if chosen is none and settlements.any(settlement => settlement.chosen is not none) { return none }
 
   var before = List.filled<Cents>(order.paid.size, 0)
-  proof nothing_is_due_at_first(order, pairs)
   for at, settlement in settlements {
     invariant before.size == order.paid.size
     invariant every payment in 0..before.size {
       before[payment] == refunded_to(settlements[..at], payment)
     }
 
-    invariant every count in 0..=at {
-      every payment in 0..order.paid.size {
-        refunded_to(settlements[..count], payment)
-          == shares.share(due_after(order, pairs, count), order.paid, payment)
-      }
-    }
+    invariant is_allotted_in_turn(order, pairs, settlements, at)
 
+    prove refunded_to_each(order, settlements[..at]) == before
     total = refund_due(order, pairs, at + 1)
     after = shares.allot(total, order.paid, before, order.find_payment(settlement.chosen))
     for payment, cents in settlement.refunds {
@@ -172,8 +203,7 @@ pub fn Account.restore(
     before = after
   }
 
-  proof all_is_due_at_last(order, pairs, settlements.size)
-  proof shares_grow(order, pairs, pairs)
+  proof settlements_fit(order, pairs, settlements, settlements.size)
   account = Account { order, histories: pairs, settlements, confirmations: Map(), chosen }
   payout_keys = Set.of(account.unconfirmed_payouts().map(payout => payout.key))
   if not confirmations.all((key, _) => payout_keys.has(key)) { return none }
@@ -208,6 +238,7 @@ pub spec fn Account.has_taken_back(self, scan: Scan) -> Bool {
 pub spec fn has_only_taken_back(earlier: Account, later: Account) -> Bool {
   later.order == earlier.order
     and later.settlements == earlier.settlements
+    and later.chosen == earlier.chosen
     and identical(later.confirmations, earlier.confirmations)
     and every pair, history in later.histories {
       history == earlier.histories[pair]
@@ -249,6 +280,7 @@ pub fn Account.take_back(edit self, scan: Scan) -> Bool {
   }
 
   claim @settlements == old @settlements and identical(@confirmations, old @confirmations)
+  claim @chosen == old @chosen
 
   pair = @order.sale.pairs.find_where(bought => bought.tag == scan.tag.original)
     else fail Refusal.unknown_tag(scan.tag)
@@ -340,28 +372,38 @@ pub fn Account.settle(edit self, answers: [Answer?]) {
       and @histories[pair].is_refunded() == (old @histories)[pair].is_refunded()
   }
 
-  claim identical(@confirmations, old @confirmations)
-
-  settled = settled_histories(@histories, answers, @settlements.size)
-
-  // If no pair has a new outcome, there are only sizes that were turned down to record.
-  if settled.all(history => history.is_within(@settlements.size)) {
-    @histories = settled
-    return
+  // The refund follows the choice that stands.
+  claim @has_kept_to(@chosen, old @settlements)
+  claim every payment in 0..@order.paid.size {
+    refunded_to(@settlements, payment)
+      == allotment(@order, old @settlements, @chosen, due(@order, @histories), payment)
   }
 
-  proof all_is_due_at_last(@order, @histories, @settlements.size)
-  proof all_is_due_at_last(@order, settled, @settlements.size + 1)
-  proof shares_grow(@order, @histories, settled)
-  refunds = @next_refunds(refund_due(@order, settled, @settlements.size + 1))
+  claim identical(@confirmations, old @confirmations) and @chosen == old @chosen
+
+  settled = settled_histories(@histories, answers, @settlements.size)
 
   // What was due after each earlier settlement stays as it was.
   prove every count in 0..=@settlements.size {
     due_after(@order, settled, count) == due_after(@order, @histories, count)
+  } by {
+    prove settled.map(history => history.is_kept_after(count))
+      == @histories.map(history => history.is_kept_after(count))
   }
 
+  // If no pair has a new outcome, there are only sizes that were turned down to record.
+  if settled.all(history => history.is_within(@settlements.size)) {
+    proof nothing_more_is_allotted(self)
+    prove due(@order, settled) == due(@order, @histories)
+    @histories = settled
+    return
+  }
+
+  proof all_is_due_at_last(@order, settled, @settlements.size + 1)
+  refunds = @next_refunds(refund_due(@order, settled, @settlements.size + 1))
   @histories = settled
   @settlements.push(Settlement { refunds, chosen: @chosen })
+  proof one_more_settlement(old self, @histories, @settlements[@settlements.size - 1])
 }
 
 fn settled_histories(pairs: [History], answers: [Answer?], settlement: Size) -> List<History> {
@@ -393,11 +435,22 @@ fn refund_due(order: Order, pairs: [History], count: Size) -> Cents {
 
 // Returns what each payment would get from a settlement that brings the order's refunds to `total`.
 pub fn Account.next_refunds(self, total: Cents) -> List<Cents> {
+  claim result.size == @order.paid.size
+  claim every payment, cents in result {
+    refunded_to(@settlements, payment) + cents
+      == allotment(@order, @settlements, @chosen, total, payment)
+  }
+
+  claim result.sum() == total - due(@order, @histories)
+
   before = List.filled_by<Cents>(
     @order.paid.size,
     payment => @settlements.sum(settlement => settlement.refunds[payment]),
   )
+  prove refunded_to_each(@order, @settlements) == before
   after = shares.allot(total, @order.paid, before, @order.find_payment(@chosen))
+  proof refunds_add_up(self)
+  proof shares.allotments_add_up(total, @order.paid, before, @order.find_payment(@chosen), after)
   List.filled_by<Cents>(after.size, payment => after[payment] - before[payment])
 }
 
@@ -534,7 +587,7 @@ pub fn Account.confirm(edit self, payout: Payout, take reference: Text) {
     key == payout.key or @confirmations.get(key) == (old @confirmations).get(key)
   }
 
-  claim @histories == old @histories and @settlements == old @settlements
+  claim @histories == old @histories and @settlements == old @settlements and @chosen == old @chosen
 
   @confirmations[payout.key] = reference
 }
@@ -651,28 +704,87 @@ pub spec fn has_payout(payouts: [Payout], settlement: Int, payment: Payment) -> 
   payouts.any(payout => payout.settlement == settlement and payout.payment.id == payment.id)
 }
 
-// However two customers with the same order split up their returns, each card and voucher gets the
-// same back once the same pairs have been refunded.
-pub proof fn separately_is_the_same_as_together(one: Account, other: Account) {
-  require one.order == other.order
-  require every pair in 0..one.histories.size {
+pub spec fn has_same_returns(one: Account, other: Account) -> Bool {
+  one.order == other.order and every pair in 0..one.histories.size {
     one.histories[pair].is_refunded() == other.histories[pair].is_refunded()
   }
+}
 
+// The account began with these settlements, and has made all its others under this choice.
+pub spec fn Account.has_kept_to(self, chosen: Id?, earlier: [Settlement]) -> Bool {
+  earlier.is_prefix_of(@settlements)
+    and every at in earlier.size..@settlements.size { @settlements[at].chosen == chosen }
+}
+
+// However two customers with the same order split up their returns, each card and voucher gets the
+// same back once the same pairs have been refunded. That's so from the start or after any earlier
+// settlements, if they've both chosen the same payment since then, or none.
+pub proof fn separately_is_the_same_as_together(
+  one: Account,
+  other: Account,
+  chosen: Id?,
+  earlier: [Settlement],
+) {
+  require has_same_returns(one, other)
+  require one.has_kept_to(chosen, earlier), other.has_kept_to(chosen, earlier)
   claim every payment in 0..one.order.paid.size {
     refunded_to(one.settlements, payment) == refunded_to(other.settlements, payment)
   }
 
+  as_one_settlement(one, chosen, earlier, one.settlements.size)
+  as_one_settlement(other, chosen, earlier, other.settlements.size)
+  all_is_due_at_last(one.order, one.histories, one.settlements.size)
+  all_is_due_at_last(other.order, other.histories, other.settlements.size)
+  prove one.histories.map(history => not history.is_refunded())
+    == other.histories.map(history => not history.is_refunded())
+}
+
+// Whatever each of them has chosen, and whenever, they get the same back in all.
+pub proof fn no_choice_changes_the_total(one: Account, other: Account) {
+  require has_same_returns(one, other)
+  claim refunded_to_each(one.order, one.settlements).sum()
+    == refunded_to_each(other.order, other.settlements).sum()
+
+  refunds_add_up(one)
+  refunds_add_up(other)
   prove one.histories.map(history => not history.is_refunded())
     == other.histories.map(history => not history.is_refunded())
 }
 
 // The customer gets back what they paid, less the price of what they keep.
 pub proof fn refunds_add_up(account: Account) {
-  claim range_list(0, account.order.paid.size)
-      .sum(payment => refunded_to(account.settlements, payment))
+  claim refunded_to_each(account.order, account.settlements).sum()
     == due(account.order, account.histories)
 
-  shares_grow(account.order, account.histories, account.histories)
-  shares.shares_add_up(due(account.order, account.histories), account.order.paid)
+  settlements_fit(account.order, account.histories, account.settlements, account.settlements.size)
+  all_is_due_at_last(account.order, account.histories, account.settlements.size)
+}
+
+// If no payment has ever been chosen, each has had just its share after every settlement.
+pub proof fn refunds_are_spread_until_a_choice(account: Account, count: Size) {
+  require account.chosen is none, count <= account.settlements.size
+  claim every payment in 0..account.order.paid.size {
+    refunded_to(account.settlements[..count], payment) == shares.share(
+      due_after(account.order, account.histories, count),
+      account.order.paid,
+      payment,
+    )
+  } by {
+    order = account.order
+    as_one_settlement(account, none, [], count)
+    due_grows(order, account.histories, count, count)
+    first_refund_is_spread(order, due_after(order, account.histories, count), payment)
+  }
+}
+
+// The chosen payment gets the whole of the next refund, or else all that it has left to get.
+pub proof fn the_chosen_payment_is_filled_first(account: Account, total: Int, at: Size) {
+  require account.order.sale.payments.get(at) is some(payment) and account.chosen == payment.id
+  claim allotment(account.order, account.settlements, account.chosen, total, at) == min(
+    refunded_to(account.settlements, at) + total - due(account.order, account.histories),
+    account.order.sale.payments[at].cents,
+  )
+
+  refunds_add_up(account)
+  prove account.order.find_payment(account.chosen) == at
 }

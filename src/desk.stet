@@ -70,6 +70,13 @@ pub fn Desk.settle(self, id: Id, scanned: [Scan], agreed: Amount?, chosen: Id?) 
       and every scan in scanned { Account.take_back(_, scan) returned _ }
   }
 
+  // Every save has the new choice, or else the one that stood. A refused command saves nothing.
+  claim before Store.save(_, saving) {
+    last Store.load returned loaded and saving.chosen == (chosen else loaded.chosen)
+  }
+
+  claim if fails accounts.Refusal(_) { Store.save never called }
+
   // A new scan is saved only if its quote is for just the agreed amount, and no later save leaves
   // the customer with less.
   claim before Store.save(_, saving) {
@@ -234,6 +241,7 @@ fn Desk.send_payouts(self, edit account: Account) {
   claim accounts.follows(old account, account)
   claim account.histories == (old account).histories
     and account.settlements == (old account).settlements
+    and account.chosen == (old account).chosen
 
   owed = account.unconfirmed_payouts()
   for at, payout in owed {

@@ -4,7 +4,6 @@ import ./accounts { Account }
 import ./histories { Answer, State }
 import ./money { Cents }
 import ./pricing { Bill }
-import ./shares
 
 // What a quote supposes of every size that's wanted.
 pub type Stock = in_stock | sold_out
@@ -26,7 +25,6 @@ pub fn quote(account: Account, stock: Stock) -> Quote {
   order = account.order
   kept = account.histories.map(history => stays_paid_for(history.state, stock))
   bill = pricing.bill(order.prices, kept, order.sale.offers)
-  proof accounts.refunds_add_up(account)
   Quote { bill, refunds: account.next_refunds(order.paid.sum() - bill.total()) }
 }
 
@@ -47,8 +45,13 @@ pub spec fn due_if(account: Account, stock: Stock) -> Int {
 }
 
 pub spec fn quoted_to(account: Account, stock: Stock, payment: Int) -> Int {
-  shares.share(due_if(account, stock), account.order.paid, payment)
-    - accounts.refunded_to(account.settlements, payment)
+  accounts.allotment(
+    account.order,
+    account.settlements,
+    account.chosen,
+    due_if(account, stock),
+    payment,
+  ) - accounts.refunded_to(account.settlements, payment)
 }
 
 // The warehouse has answered for every size that's wanted, and as the quote supposed.
@@ -79,6 +82,16 @@ pub proof fn settles_as_quoted(
   require every pair, history in quoted.histories {
     settled.histories[pair].is_refunded()
       == (history.is_refunded() or histories.earns_refund(history.state, answers[pair]))
+  }
+
+  require every payment in 0..quoted.order.paid.size {
+    accounts.refunded_to(settled.settlements, payment) == accounts.allotment(
+      quoted.order,
+      quoted.settlements,
+      quoted.chosen,
+      accounts.due(settled.order, settled.histories),
+      payment,
+    )
   }
 
   claim if is_as_supposed(quoted, answers, stock) { is_allotted_as_quoted(quoted, stock, settled) }

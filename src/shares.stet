@@ -17,8 +17,6 @@ pub fn allot(refund: Cents, paid: [Cents], had: [Cents], chosen: Size?) -> List<
     result[payment] == allotment(refund, paid, had, chosen, payment)
   }
 
-  claim result.sum() == refund
-
   at = chosen else return spread(refund, paid, had)
   var others_paid = copy paid, others_had = copy had
   others_paid[at] = 0
@@ -34,11 +32,18 @@ fn spread(refund: Cents, paid: [Cents], had: [Cents]) -> List<Cents> {
   require had.size == paid.size, had.sum() <= refund <= paid.sum()
   claim result.size == paid.size
   claim every at in 0..paid.size { result[at] == share_after(refund, paid, had, at) }
-  claim result.sum() == refund
 
   var shares = List<Cents>(), refund_left = refund
   var paid_left: Int = paid.sum(), had_later: Int = had.sum()
   for at, cents in paid {
+    invariant shares.size == at and paid_left == paid[at..].sum() and had_later == had[at..].sum()
+    invariant had_later <= refund_left
+    invariant every done in 0..at { shares[done] == share_after(refund, paid, had, done) }
+    invariant every later in at..paid.size {
+      share_after(refund, paid, had, later)
+        == share_after(refund_left, paid[at..], had[at..], later - at)
+    }
+
     // A payment that was once chosen may have had more than its proportion, and it keeps that.
     had_later -= had[at]
     part = proportion(refund_left, cents, paid_left).clamp(had[at], refund_left - had_later)
@@ -84,12 +89,18 @@ spec fn first_share(refund: Int, paid: [Cents], had: [Int]) -> Int {
 // The chosen payment is filled first. The others share the rest as if it had paid nothing.
 pub spec fn allotment(refund: Int, paid: [Cents], had: [Int], chosen: Size?, at: Int) -> Int {
   if chosen is some(first) and first < paid.size and first < had.size {
-    part = min(had[first] + refund - had.sum(), paid[first])
+    part = chosen_share(refund, paid, had, first)
     if at == first { return part }
     return share_after(refund - part, paid.with_item_at(first, 0), had.with_item_at(first, 0), at)
   }
 
   share_after(refund, paid, had, at)
+}
+
+spec fn chosen_share(refund: Int, paid: [Cents], had: [Int], chosen: Size) -> Int {
+  require chosen < paid.size, chosen < had.size
+
+  min(had[chosen] + refund - had.sum(), paid[chosen])
 }
 
 spec fn exact_proportion(refund: Int, paid: Int, total: Int) -> Int {
@@ -115,15 +126,91 @@ pub proof fn shares_grow_within_paid(less: Int, more: Int, paid: [Cents], at: In
   }
 }
 
-pub proof fn shares_add_up(refund: Int, paid: [Cents]) {
-  require 0 <= refund <= paid.sum()
-  claim range_list(0, paid.size).sum(at => share(refund, paid, at)) == refund
+// No payment has had more than it paid, and the refund covers what they've had.
+pub spec fn fits(refund: Int, paid: [Cents], had: [Int]) -> Bool {
+  had.size == paid.size
+    and had.sum() <= refund <= paid.sum()
+    and every at in 0..paid.size { 0 <= had[at] <= paid[at] }
+}
 
-  if paid.size > 0 {
-    rest = refund - exact_proportion(refund, paid[0], paid.sum())
-    shares_add_up(rest, paid[1..])
-    later_shares_add_up(refund, rest, paid, paid.size - 1)
+// Whatever is chosen, no payment loses what it has had or gets more than it paid.
+pub proof fn allotments_fit(refund: Int, paid: [Cents], had: [Int], chosen: Size?, at: Int) {
+  require fits(refund, paid, had), 0 <= at < paid.size
+  claim had[at] <= allotment(refund, paid, had, chosen, at) <= paid[at]
+  claim if refund == had.sum() { allotment(refund, paid, had, chosen, at) == had[at] }
+
+  if chosen is some(first) and first < paid.size {
+    rest = refund - chosen_share(refund, paid, had, first)
+    the_rest_fits(refund, paid, had, first)
+    shares_after_fit(rest, paid.with_item_at(first, 0), had.with_item_at(first, 0), at)
+  } else {
+    shares_after_fit(refund, paid, had, at)
   }
 }
 
-pub proof fn no_refund_has_no_shares(paid: [Cents], at: Int) { claim share(0, paid, at) == 0 }
+// Whatever is chosen, every cent goes somewhere.
+pub proof fn allotments_add_up(refund: Int, paid: [Cents], had: [Int], chosen: Size?, got: [Int]) {
+  require fits(refund, paid, had), got.size == paid.size
+  require every at in 0..paid.size { got[at] == allotment(refund, paid, had, chosen, at) }
+  claim got.sum() == refund
+
+  if chosen is some(first) and first < paid.size {
+    rest = refund - chosen_share(refund, paid, had, first)
+    others_paid = paid.with_item_at(first, 0)
+    others_had = had.with_item_at(first, 0)
+    the_rest_fits(refund, paid, had, first)
+    shares_after_fit(rest, others_paid, others_had, first)
+    shares_after_add_up(rest, others_paid, others_had, got.with_item_at(first, 0))
+  } else {
+    shares_after_add_up(refund, paid, had, got)
+  }
+}
+
+// Under one choice, it makes no difference if part of a refund is allotted first.
+pub proof fn two_allotments_are_as_one(
+  less: Int,
+  more: Int,
+  paid: [Cents],
+  had: [Int],
+  chosen: Size?,
+  got: [Int],
+  at: Int,
+) {
+  require fits(less, paid, had),
+    less <= more <= paid.sum(),
+    got.size == paid.size,
+    0 <= at < paid.size
+  require every other in 0..paid.size { got[other] == allotment(less, paid, had, chosen, other) }
+  claim allotment(more, paid, got, chosen, at) == allotment(more, paid, had, chosen, at)
+
+  if chosen is some(first) and first < paid.size {
+    less_rest = less - chosen_share(less, paid, had, first)
+    more_rest = more - chosen_share(more, paid, had, first)
+    others_paid = paid.with_item_at(first, 0)
+    others_had = had.with_item_at(first, 0)
+    allotments_add_up(less, paid, had, chosen, got)
+    the_rest_fits(less, paid, had, first)
+    the_rest_fits(more, paid, had, first)
+    prove chosen_share(more, paid, got, first) == chosen_share(more, paid, had, first)
+    shares_after_fit(less_rest, others_paid, others_had, first)
+    two_spreads_are_as_one(
+      less_rest,
+      more_rest,
+      others_paid,
+      others_had,
+      got.with_item_at(first, 0),
+      at,
+    )
+  } else {
+    two_spreads_are_as_one(less, more, paid, had, got, at)
+  }
+}
+
+// If no payment is chosen, and none is ahead of its proportion, each gets just its share.
+pub proof fn no_choice_gives_each_its_share(refund: Int, paid: [Cents], had: [Int], at: Int) {
+  require 0 <= refund <= paid.sum(), had.size == paid.size, 0 <= at < paid.size
+  require every other in 0..paid.size { had[other] <= share(refund, paid, other) }
+  claim allotment(refund, paid, had, none, at) == share(refund, paid, at)
+
+  none_is_ahead(refund, paid, had)
+}

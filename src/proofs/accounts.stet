@@ -1,37 +1,152 @@
 part of accounts
 
-proof fn shares_grow(order: Order, earlier: [History], later: [History]) {
-  require earlier.size == later.size == order.prices.size
-  require every pair in 0..earlier.size {
-    if earlier[pair].is_refunded() { later[pair].is_refunded() }
-  }
-
-  claim 0 <= due(order, earlier) <= due(order, later) <= order.paid.sum()
-  claim every payment in 0..order.paid.size {
-    0
-      <= shares.share(due(order, earlier), order.paid, payment)
-      <= shares.share(due(order, later), order.paid, payment)
-      <= order.paid[payment]
-  } by {
-    shares.shares_grow_within_paid(due(order, earlier), due(order, later), order.paid, payment)
-  }
+proof fn due_grows(order: Order, pairs: [History], earlier: Size, later: Size) {
+  require pairs.size == order.prices.size, earlier <= later
+  claim 0 <= due_after(order, pairs, earlier) <= due_after(order, pairs, later) <= order.paid.sum()
 
   all = order.prices.map(_ => true)
-  more = earlier.map(history => not history.is_refunded())
-  fewer = later.map(history => not history.is_refunded())
+  more = pairs.map(history => history.is_kept_after(earlier))
+  fewer = pairs.map(history => history.is_kept_after(later))
   pricing.keeping_less_never_costs_more(order.prices, more, all, order.sale.offers)
   pricing.keeping_less_never_costs_more(order.prices, fewer, more, order.sale.offers)
 }
 
 proof fn nothing_is_due_at_first(order: Order, pairs: [History]) {
   require pairs.size == order.prices.size
-  claim every payment in 0..order.paid.size {
-    shares.share(due_after(order, pairs, 0), order.paid, payment) == 0
-  } by {
-    shares.no_refund_has_no_shares(order.paid, payment)
-  }
+  claim due_after(order, pairs, 0) == 0
 
   prove pairs.map(history => history.is_kept_after(0)) == order.prices.map(_ => true)
+}
+
+// After each settlement, the refunds add up and no payment has had too much.
+proof fn settlements_fit(order: Order, pairs: [History], settlements: [Settlement], count: Size) {
+  require pairs.size == order.prices.size, count <= settlements.size
+  require is_allotted_in_turn(order, pairs, settlements, count)
+  claim refunded_to_each(order, settlements[..count]).sum() == due_after(order, pairs, count)
+  claim every payment in 0..order.paid.size {
+    0 <= refunded_to(settlements[..count], payment) <= order.paid[payment]
+  }
+
+  got = refunded_to_each(order, settlements[..count])
+  if count == 0 {
+    nothing_is_due_at_first(order, pairs)
+    sum_bounds(got, cents => cents, 0, 0)
+  } else {
+    total = due_after(order, pairs, count)
+    had = refunded_to_each(order, settlements[..count - 1])
+    chosen = order.find_payment(settlements[count - 1].chosen)
+    settlements_fit(order, pairs, settlements, count - 1)
+    due_grows(order, pairs, count - 1, count)
+    shares.allotments_add_up(total, order.paid, had, chosen, got)
+    prove every payment in 0..order.paid.size {
+      refunded_to(settlements[..count], payment) <= order.paid[payment]
+    } by {
+      shares.allotments_fit(total, order.paid, had, chosen, payment)
+    }
+  }
+}
+
+proof fn nothing_more_is_allotted(account: Account) {
+  claim every payment in 0..account.order.paid.size {
+    refunded_to(account.settlements, payment) == allotment(
+      account.order,
+      account.settlements,
+      account.chosen,
+      due(account.order, account.histories),
+      payment,
+    )
+  } by {
+    order = account.order
+    had = refunded_to_each(order, account.settlements)
+    refunds_add_up(account)
+    shares.allotments_fit(had.sum(), order.paid, had, order.find_payment(account.chosen), payment)
+  }
+}
+
+proof fn one_more_settlement(account: Account, pairs: [History], next: Settlement) {
+  require account.settlements.size < Size.max_items()
+  require pairs.size == account.histories.size, next.refunds.size == account.order.paid.size
+  require every count in 0..=account.settlements.size {
+    due_after(account.order, pairs, count) == due_after(account.order, account.histories, count)
+  }
+
+  require every payment, cents in next.refunds {
+    refunded_to(account.settlements, payment) + cents == allotment(
+      account.order,
+      account.settlements,
+      next.chosen,
+      due_after(account.order, pairs, account.settlements.size + 1),
+      payment,
+    )
+  }
+
+  claim is_allotted_in_turn(
+    account.order,
+    pairs,
+    account.settlements + [next],
+    account.settlements.size + 1,
+  )
+  claim every payment, paid in account.order.paid {
+    refunded_to(account.settlements + [next], payment) <= paid
+  }
+
+  all = account.settlements + [next]
+  prove every count in 0..=account.settlements.size { all[..count] == account.settlements[..count] }
+  prove is_allotted_in_turn(account.order, pairs, all, account.settlements.size)
+  settlements_fit(account.order, pairs, all, all.size)
+}
+
+// Settlements under one choice give each payment what a single one would.
+proof fn as_one_settlement(account: Account, chosen: Id?, earlier: [Settlement], count: Size) {
+  require account.has_kept_to(chosen, earlier), earlier.size <= count <= account.settlements.size
+  claim every payment in 0..account.order.paid.size {
+    refunded_to(account.settlements[..count], payment) == allotment(
+      account.order,
+      earlier,
+      chosen,
+      due_after(account.order, account.histories, count),
+      payment,
+    )
+  } by {
+    order = account.order
+    pairs = account.histories
+    had = refunded_to_each(order, earlier)
+    total = due_after(order, pairs, count)
+    prove account.settlements[..earlier.size] == earlier
+    settlements_fit(order, pairs, account.settlements, earlier.size)
+    due_grows(order, pairs, earlier.size, count)
+    if count == earlier.size {
+      shares.allotments_fit(total, order.paid, had, order.find_payment(chosen), payment)
+    } else {
+      less = due_after(order, pairs, count - 1)
+      got = refunded_to_each(order, account.settlements[..count - 1])
+      due_grows(order, pairs, earlier.size, count - 1)
+      due_grows(order, pairs, count - 1, count)
+      prove account.settlements[count - 1].chosen == chosen
+      shares.two_allotments_are_as_one(
+        less,
+        total,
+        order.paid,
+        had,
+        order.find_payment(chosen),
+        got,
+        payment,
+      )
+    }
+  }
+
+  if count > earlier.size { as_one_settlement(account, chosen, earlier, count - 1) }
+}
+
+proof fn first_refund_is_spread(order: Order, total: Int, payment: Int) {
+  require 0 <= total <= order.paid.sum(), 0 <= payment < order.paid.size
+  claim allotment(order, [], none, total, payment) == shares.share(total, order.paid, payment)
+
+  prove every other in 0..order.paid.size { shares.share(total, order.paid, other) >= 0 } by {
+    shares.shares_grow_within_paid(total, total, order.paid, other)
+  }
+
+  shares.no_choice_gives_each_its_share(total, order.paid, refunded_to_each(order, []), payment)
 }
 
 proof fn all_is_due_at_last(order: Order, pairs: [History], count: Size) {
