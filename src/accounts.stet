@@ -757,7 +757,6 @@ pub proof fn refunds_add_up(account: Account) {
     == due(account.order, account.histories)
 
   settlements_fit(account.order, account.histories, account.settlements, account.settlements.size)
-  all_is_due_at_last(account.order, account.histories, account.settlements.size)
 }
 
 // If no payment has ever been chosen, each has had just its share after every settlement.
@@ -786,5 +785,4 @@ pub proof fn the_chosen_payment_is_filled_first(account: Account, total: Int, at
   )
 
   refunds_add_up(account)
-  prove account.order.find_payment(account.chosen) == at
 }

@@ -141,7 +141,6 @@ pub proof fn allotments_fit(refund: Int, paid: [Cents], had: [Int], chosen: Size
 
   if chosen is some(first) and first < paid.size {
     rest = refund - chosen_share(refund, paid, had, first)
-    the_rest_fits(refund, paid, had, first)
     shares_after_fit(rest, paid.with_item_at(first, 0), had.with_item_at(first, 0), at)
   } else {
     shares_after_fit(refund, paid, had, at)
@@ -158,7 +157,6 @@ pub proof fn allotments_add_up(refund: Int, paid: [Cents], had: [Int], chosen: S
     rest = refund - chosen_share(refund, paid, had, first)
     others_paid = paid.with_item_at(first, 0)
     others_had = had.with_item_at(first, 0)
-    the_rest_fits(refund, paid, had, first)
     shares_after_fit(rest, others_paid, others_had, first)
     shares_after_add_up(rest, others_paid, others_had, got.with_item_at(first, 0))
   } else {
@@ -189,9 +187,6 @@ pub proof fn two_allotments_are_as_one(
     others_paid = paid.with_item_at(first, 0)
     others_had = had.with_item_at(first, 0)
     allotments_add_up(less, paid, had, chosen, got)
-    the_rest_fits(less, paid, had, first)
-    the_rest_fits(more, paid, had, first)
-    prove chosen_share(more, paid, got, first) == chosen_share(more, paid, had, first)
     shares_after_fit(less_rest, others_paid, others_had, first)
     two_spreads_are_as_one(
       less_rest,

@@ -14,8 +14,6 @@ proof fn due_grows(order: Order, pairs: [History], earlier: Size, later: Size) {
 proof fn nothing_is_due_at_first(order: Order, pairs: [History]) {
   require pairs.size == order.prices.size
   claim due_after(order, pairs, 0) == 0
-
-  prove pairs.map(history => history.is_kept_after(0)) == order.prices.map(_ => true)
 }
 
 // After each settlement, the refunds add up and no payment has had too much.
@@ -30,7 +28,6 @@ proof fn settlements_fit(order: Order, pairs: [History], settlements: [Settlemen
   got = refunded_to_each(order, settlements[..count])
   if count == 0 {
     nothing_is_due_at_first(order, pairs)
-    sum_bounds(got, cents => cents, 0, 0)
   } else {
     total = due_after(order, pairs, count)
     had = refunded_to_each(order, settlements[..count - 1])
@@ -91,8 +88,6 @@ proof fn one_more_settlement(account: Account, pairs: [History], next: Settlemen
   }
 
   all = account.settlements + [next]
-  prove every count in 0..=account.settlements.size { all[..count] == account.settlements[..count] }
-  prove is_allotted_in_turn(account.order, pairs, all, account.settlements.size)
   settlements_fit(account.order, pairs, all, all.size)
 }
 
@@ -114,7 +109,6 @@ proof fn as_one_settlement(account: Account, chosen: Id?, earlier: [Settlement],
     total = due_after(order, pairs, count)
     prove account.settlements[..earlier.size] == earlier
     settlements_fit(order, pairs, account.settlements, earlier.size)
-    due_grows(order, pairs, earlier.size, count)
     if count == earlier.size {
       shares.allotments_fit(total, order.paid, had, order.find_payment(chosen), payment)
     } else {
@@ -122,7 +116,6 @@ proof fn as_one_settlement(account: Account, chosen: Id?, earlier: [Settlement],
       got = refunded_to_each(order, account.settlements[..count - 1])
       due_grows(order, pairs, earlier.size, count - 1)
       due_grows(order, pairs, count - 1, count)
-      prove account.settlements[count - 1].chosen == chosen
       shares.two_allotments_are_as_one(
         less,
         total,

@@ -17,34 +17,11 @@ proof fn totals_fit(paid: [Cents], had: [Int]) {
   if paid.size > 0 { totals_fit(paid[1..], had[1..]) }
 }
 
-// What the chosen payment leaves can be spread over the others.
-proof fn the_rest_fits(refund: Int, paid: [Cents], had: [Int], chosen: Size) {
-  require fits(refund, paid, had), chosen < paid.size
-  claim fits(
-    refund - chosen_share(refund, paid, had, chosen),
-    paid.with_item_at(chosen, 0),
-    had.with_item_at(chosen, 0),
-  )
-
-  totals_fit(paid.with_item_at(chosen, 0), had.with_item_at(chosen, 0))
-}
-
-// So can what the first payment leaves.
-proof fn later_shares_fit(refund: Int, paid: [Cents], had: [Int]) {
-  require fits(refund, paid, had), paid.size > 0
-  claim had[0] <= first_share(refund, paid, had) <= paid[0]
-  claim fits(refund - first_share(refund, paid, had), paid[1..], had[1..])
-
-  totals_fit(paid[1..], had[1..])
-  proportion_grows(refund, refund, paid[0], paid.sum())
-}
-
 proof fn shares_after_fit(refund: Int, paid: [Cents], had: [Int], at: Int) {
   require fits(refund, paid, had), 0 <= at < paid.size
   claim had[at] <= share_after(refund, paid, had, at) <= paid[at]
   claim if refund == had.sum() { share_after(refund, paid, had, at) == had[at] }
 
-  later_shares_fit(refund, paid, had)
   if at > 0 {
     shares_after_fit(refund - first_share(refund, paid, had), paid[1..], had[1..], at - 1)
   }
@@ -56,7 +33,6 @@ proof fn shares_after_add_up(refund: Int, paid: [Cents], had: [Int], got: [Int])
   claim got.sum() == refund
 
   if paid.size > 0 {
-    later_shares_fit(refund, paid, had)
     shares_after_add_up(refund - first_share(refund, paid, had), paid[1..], had[1..], got[1..])
   }
 }
@@ -77,11 +53,8 @@ proof fn two_spreads_are_as_one(
   claim share_after(more, paid, got, at) == share_after(more, paid, had, at)
 
   totals_fit(paid, had)
-  later_shares_fit(less, paid, had)
-  later_shares_fit(more, paid, had)
   shares_after_add_up(less, paid, had, got)
   proportion_grows(less, more, paid[0], paid.sum())
-  prove got[0] == first_share(less, paid, had) and got[1..].sum() == less - got[0]
 
   // The larger refund would give the first payment and the rest at least what they've got anyway.
   prove first_share(more, paid, got) == first_share(more, paid, had)
@@ -107,9 +80,6 @@ proof fn none_is_ahead(refund: Int, paid: [Cents], had: [Int]) {
 
   if paid.size > 0 {
     first = exact_proportion(refund, paid[0], paid.sum())
-    proportion_grows(refund, refund, paid[0], paid.sum())
     none_is_ahead(refund - first, paid[1..], had[1..])
-    prove had[0] <= first
-    prove first_share(refund, paid, had) == first
   }
 }
