@@ -39,7 +39,8 @@ of orders to be shared, and never rolled back.
   another replaces it, and there's no way back to spreading. A quote or a refused command saves none.
 - A refund follows the choice that stands when it's allotted, even if its pair was scanned earlier or
   at another desk. Once it's allotted it stays where it is, and counts toward rule 2 while it's owed.
-- What the chosen payment has no room for is spread over the others, by what each of them paid.
+- What the chosen payment has no room for is spread over the others, by what each of them paid, as
+  nearly as their earlier refunds allow. The choice still stands, and the command says nothing extra.
 - A payment that the order doesn't have is refused with exit code 1, after a refused scan and ahead of
   a wrong agreed amount. One that isn't spelled like an id is a wrong argument, as a tag would be.
 - A refund to a closed card or an expired voucher stays owed to it, and is tried again. It's never

@@ -43,6 +43,7 @@ Now they wonder about returning pair C too. `tmp/returns quote 1001 C` tells the
       Price of what you keep              100.00
 
 If they agree, `tmp/returns settle 1001 C --agreed 30.00` takes it back for that amount or not at all.
+If they've thrown the voucher away, add `--to visa-4242`, and the card gets all 30.00.
 
 ## Commands
 
@@ -52,6 +53,8 @@ If they agree, `tmp/returns settle 1001 C --agreed 30.00` takes it back for that
 | `quote ORDER PAIRS...` | Prints what `settle` would now do, along with any pairs that are already waiting. If there's an exchange, it has one section for every size in stock, and one for every size sold out. It changes nothing, needs no servers and doesn't wait for another desk. |
 | `settle ORDER PAIRS...` | Takes pairs back, and prints the statement. Give `TAG` for a refund, or `TAG=SIZE` for an exchange. The replacement for `A` is tagged `A.1`, and can be returned in its turn. |
 | `settle ORDER PAIRS... --agreed AMOUNT` | The same, but it's refused unless a quote's first section would now refund just AMOUNT, written as `1250.00` or `1,250.00`. A size that's sold out may add to that. If every scan is a repeat, the amount isn't compared. |
+| `settle ORDER PAIRS... --to PAYMENT` | Sends the refund to the order's card or voucher with that id, up to what it paid. The others get any more. The choice is saved, even if every scan is a repeat, and stands for later settlements, quotes and `resume` until another replaces it. Refunds that are already allotted stay where they are. It can be given with `--agreed`. |
+| `quote ORDER PAIRS... --to PAYMENT` | Prints what that would do, and saves no choice. |
 | `resume` | Makes every order's unconfirmed calls again, and prints the statement of each order that was unfinished. |
 | `show ORDER` | Prints the statement. |
 
@@ -67,7 +70,7 @@ settled twice, a card overpaid, or a refund called sent that never was.
 | Exit code | Meaning |
 |-|-|
 | 0 | It's done. |
-| 1 | The order, a scan or the agreed amount was refused, and nothing has changed. |
+| 1 | The order, a scan, the chosen payment or the agreed amount was refused, and nothing has changed. |
 | 2 | An argument, a setting or a file is at fault. Mend that, and run the command again. |
 | 3 | The return is saved, but isn't finished. If a size doesn't exist, scan the tag that's named again. If a server hasn't confirmed part of it, or `resume` found another desk busy with it, run `resume` later. |
 
@@ -75,6 +78,9 @@ If the warehouse says that there's no such size, as it does here for `A=4e`, not
 refunded. The pair is listed under "Not settled yet" until it's scanned for another size, or for a
 refund. Only that answer lets a pair be scanned for something else. A build from before this answer
 existed calls such an order damaged, and leaves it alone, until the pair is settled.
+
+**Update every desk before using `--to`.** An older build calls an order with a choice damaged, and
+leaves it alone.
 
 ## Orders
 
@@ -90,6 +96,9 @@ The offers are optional, and each applies to what the one before leaves to pay:
 
 A customer's refunds add up to what they paid, less the price of what they keep under those offers.
 The first payment gets its proportion of that, rounded down, and the others share the rest likewise.
+Once a payment is chosen, it gets each refund until it has had all that it paid. The others then share
+the rest in the same way, as nearly as they can while each keeps what it has had. So on a new order
+1001, `settle 1001 B --to gift-77` puts 45.00 on the voucher and 5.00 on the card.
 
 ## The servers
 
@@ -107,7 +116,7 @@ more.** That includes `sold_out` and `no_such_size`, which reserve nothing. Any 
 
 ## What's proved, and what's tested
 
-These are proved of the desk's record of an order, for any prices, offers, payments and returns:
+These are proved of the desk's record of an order, for any prices, offers, payments, choices and returns:
 
 - A scan is accepted if the customer got that pair and hasn't asked for anything else for it, apart
   from sizes that were turned down. Any other is refused. A scan changes that pair and no other.
@@ -115,10 +124,17 @@ These are proved of the desk's record of an order, for any prices, offers, payme
 - A size is turned down only if the reply to its own reservation was read as "no such size". That
   refunds nothing, and makes no settlement.
 - No card or voucher is allotted more than it paid.
-- Each is allotted the same, whether the pairs came back together or separately.
+- The same pairs refund the same total, together or separately, whatever payments are chosen.
+- Each card and voucher is allotted the same too, if those pairs are all settled under the same choice,
+  or none, and after the same earlier settlements.
 - The refunds add up to what was paid, less the price of what's kept. Keeping fewer pairs never costs
   more, so a return never leaves the customer owing money.
-- Each settlement allots a payment just what that settlement's returns add to its share.
+- Until a payment is chosen, each settlement allots a payment just what that settlement's returns add
+  to its share.
+- The chosen payment is allotted a settlement's whole refund, or else all that it has left to get. No
+  choice changes an earlier settlement, and one is refused just if the order has no such payment.
+- Every save by `settle` has the choice that it was given, or else the one that it loaded. If a scan or
+  the choice is refused, nothing is saved.
 - A pair that's handed back for an exchange is refunded only if the reply to its own reservation was
   read as "sold out", or if its size was turned down and it was then scanned for a refund.
 - A refund is marked as sent only after the reply to its own call was read as "refunded". That mark
@@ -158,12 +174,13 @@ above it. What it says and does without the folder of orders is only tested.
   run loaded, and a load to return just what the order's file holds. It says that there's no such
   order only if that file is missing. That the next run reads what this one saved, despite crashes and
   other desks, is only tested, and only on one machine. No test uses a network disk.
-- So it's also only tested that an agreed amount stands after a crash, and that no other desk can get
-  in between its check and the save.
+- So it's also only tested that an agreed amount or a choice stands after a crash, and that no other
+  desk can get in between its check and the save.
 - They can't cover the servers. One that forgets a key may pay twice.
 - An order that was saved with ids of over 64 characters may need keys that are too long for a server.
 - They don't rule out a panic, or say that a sound order is always accepted, loaded and saved.
 - The price in them is a formula in src/pricing.stet. That it's the price described above is tested.
+  The same goes for the proportions in src/shares.stet.
 
 ### Only tested
 
@@ -179,5 +196,6 @@ Another follows a pair through mistyped sizes and lost answers, and a real run h
 ### Checked at run time
 
 Whenever a saved order is read, its payments are checked against its price, each settlement's refunds
-against its returns, and each confirmation against the refunds. Its pairs have to be dearest first.
+against its returns and the choice that it followed, and each confirmation against the refunds. Its
+pairs have to be dearest first, and a choice has to name one of its payments.
 An edit that keeps all of those true, such as putting back an old copy, isn't noticed.
