@@ -116,7 +116,10 @@ more.** That includes `sold_out` and `no_such_size`, which reserve nothing. Any 
 
 ## What's proved, and what's tested
 
-These are proved of the desk's record of an order, for any prices, offers, payments, choices and returns:
+A *payment* is a card or a voucher, and a *choice* is the payment named with `--to`. A refund is
+*allotted* when the order's record says how much of it each payment gets. It's sent after that.
+
+These are proved of that record, for any prices, offers, payments, choices and returns:
 
 - A scan is accepted if the customer got that pair and hasn't asked for anything else for it, apart
   from sizes that were turned down. Any other is refused. A scan changes that pair and no other.
@@ -129,12 +132,12 @@ These are proved of the desk's record of an order, for any prices, offers, payme
   or none, and after the same earlier settlements.
 - The refunds add up to what was paid, less the price of what's kept. Keeping fewer pairs never costs
   more, so a return never leaves the customer owing money.
-- Until a payment is chosen, each settlement allots a payment just what that settlement's returns add
-  to its share.
-- The chosen payment is allotted a settlement's whole refund, or else all that it has left to get. No
-  choice changes an earlier settlement, and one is refused just if the order has no such payment.
-- Every save by `settle` has the choice that it was given, or else the one that it loaded. If a scan or
-  the choice is refused, nothing is saved.
+- Until a payment is chosen, each has been allotted exactly its share of all the refunds so far.
+- A refund goes to the chosen payment, until that has been allotted all that it paid. No choice changes
+  an earlier settlement.
+- Any of the order's payments can be chosen, and nothing else can.
+- `settle` saves the choice that it's given, or else keeps the earlier one. If a scan or the choice is
+  refused, nothing is saved.
 - A pair that's handed back for an exchange is refunded only if the reply to its own reservation was
   read as "sold out", or if its size was turned down and it was then scanned for a refund.
 - A refund is marked as sent only after the reply to its own call was read as "refunded". That mark
@@ -159,10 +162,12 @@ These are proved of what's sent:
 These are proved of quotes and agreed amounts:
 
 - `quote` writes no file, takes no lock and calls no server.
-- If the warehouse answers as a section supposes, `settle` allots each card and voucher just what a
-  quote works out for the same waiting pairs. That `quote` prints those amounts is only tested.
+- If every size is in stock, or every size is sold out, `settle` allots each card and voucher just what
+  a quote works out for that case, given the same pairs, choice and earlier returns. That `quote` uses
+  the pairs and the choice that you typed, and prints those amounts, is only tested.
 - With `--agreed`, a new scan is saved only if the refund with every size in stock is just that amount.
-  The order's refunds then grow by at least that much, whatever the warehouse says.
+  The order's refunds then grow by at least that much, whatever the warehouse says. This holds the
+  total only. Unless you give `--to` as well, another desk's choice since the quote decides who gets it.
 - An amount is refused only if it's wrong and a scan is new. Nothing is then saved or sent.
 
 It's also proved that the only folder a command makes is an order's own, by a call that makes none
@@ -176,22 +181,30 @@ above it. What it says and does without the folder of orders is only tested.
   other desks, is only tested, and only on one machine. No test uses a network disk.
 - So it's also only tested that an agreed amount or a choice stands after a crash, and that no other
   desk can get in between its check and the save.
+- Keeping desks apart depends on the file `lock` in each order's folder. Don't delete or replace it: if
+  a run is under way, a refund that was paid can be forgotten (bug 1 in [REVIEWS.md](REVIEWS.md)).
 - They can't cover the servers. One that forgets a key may pay twice.
 - An order that was saved with ids of over 64 characters may need keys that are too long for a server.
-- They don't rule out a panic, or say that a sound order is always accepted, loaded and saved.
-- The price in them is a formula in src/pricing.stet. That it's the price described above is tested.
-  The same goes for the proportions in src/shares.stet.
+- They don't rule out a panic, or say that a sound order is always accepted, loaded and saved. Nor do
+  they say that a command goes ahead whenever each of its scans would be accepted.
+- Prices and shares in them are formulas, in src/pricing.stet and src/shares.stet. That those match
+  "Orders" above is only tested.
+- What the chosen payment has no room for is proved to go to the others, but not in proportion to what
+  they paid. After a change of choice, it sometimes isn't in proportion (bug 2 in REVIEWS.md).
 
 ### Only tested
 
-Reading the command line and the order's file, listing the orders, the files' names, locks and syncs,
-the calls' addresses, tokens and retries, the JSON's field names, the exit codes, the reasons for a
-refusal, the whole statement and a quote's text. So it's tests that show that no refund is lost or paid
-twice when something fails.
+- Reading the command line, and handing its scans, `--agreed` and `--to` to the proved code.
+- That `resume` makes no scan or choice of its own.
+- Reading the order's file, listing the orders, and the files' names, locks and syncs.
+- The calls' addresses, tokens and retries, and the JSON's field names.
+- The exit codes, the reasons for a refusal, the whole statement and a quote's text.
 
-They use simulated crashes, power cuts, lost replies and rival desks, with two orders that share
-their tags and payments. A separate model checks the prices and every line of a statement or a quote.
-Another follows a pair through mistyped sizes and lost answers, and a real run has 10,000 pairs.
+So it's tests that show that no refund is lost or paid twice when something fails. They use simulated
+crashes, power cuts, lost replies and rival desks, with two orders that share their tags and payments.
+A separate model checks the prices and every line of a statement or a quote, for orders paid by one card
+and one voucher. Another follows a pair through mistyped sizes and lost answers, and a real run has
+10,000 pairs.
 
 ### Checked at run time
 
