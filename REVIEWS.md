@@ -78,3 +78,60 @@ These look deliberate, or are gaps that README.md or NOTES.md names. Each was tr
 - 50,000 pairs and 1,000 payments settle in 2.6 s. The 500th settlement on 10,000 pairs takes 0.06 s.
 
 Not tried: a network disk, desks run by different users, or an older build.
+
+## 2027-01-07, second review, at 5f4c242
+
+No new bug. Bugs 1 and 2 above are still there, and both were seen again. This review looked where that
+one didn't.
+
+### For the owner to decide
+
+Each was seen in the built program. They look deliberate, or lie in gaps that README.md or NOTES.md
+names, and could hurt.
+
+- **`--agreed` doesn't hold a quote's sold-out section.** Take pairs A, B and C at 100.00, 80.00 and
+  60.00, with the second pair free. `quote 8 C=45` showed 0.00 in stock and 60.00 sold out. Another desk
+  took B back, and `settle 8 C=45 --agreed 0.00` then took C for no shoes and 0.00, and exited with 0.
+  The total is right, but the customer was told 60.00, and can't have the pair back.
+- **A return can stand though the command seems to have failed.** With a limit on file size standing in
+  for a full disk, `settle 1001 A=43 B` paid 50.00, printed no statement, said only that account.json
+  was too large, and exited with 2. Ctrl-C during a call says nothing at all, and `resume` then pays.
+  A clerk who takes either for a refusal may hand the shoes back.
+- **A lost account.json goes unnoticed.** With that file deleted and a refund owed, `resume` exited with
+  0, and `show` said there was no such order. `add` then started it afresh. After C had been paid 40.00,
+  settling A called 70.00 sent, and the server paid none of it. README.md warns only of another folder
+  or an old copy.
+- **An empty `RETURNS_DIR` means `data`.** If that folder has the order too, a pair that was refunded in
+  the real folder can be exchanged there.
+- **A build from before de8c744 doesn't keep out today's.** With one running at 99fbfdc, bug 1 happened
+  with nobody touching the lock file. README.md asks for every desk to be updated only before `--to`.
+- **A silent warehouse holds up other orders' refunds.** Behind 12 orders with a waiting exchange,
+  `resume` took 183 seconds to reach a plain refund, though the payment server was well.
+- **A server that always takes over five seconds is never heard.** At 5.5 seconds, 50.00 was paid once,
+  but was still "owed" after `resume`. No setting changes the limit.
+- **A suspended desk stops `settle` and `add` on its order,** with no limit. After 10 seconds, the
+  waiting `settle` names the lock file, which may tempt a clerk into bug 1.
+- **A customer can't just keep a pair whose size was turned down.** Every `resume` exits with 3 until the
+  pair is refunded or exchanged. Asking for its own size ends that, but reserves another pair.
+- **README.md leaves out two things that a store needs to set it up.** An `http://` server on another
+  machine is refused with exit code 2, so both need `https://`. And if the program is copied without
+  the stet-tls file beside it, even `show` stops, with exit code 101.
+
+### Tried, with nothing found
+
+- Four older builds: finishing their unconfirmed work, and taking turns with them on one order. Each
+  leaves alone an order that it can't read, and the three that lock a file keep out today's build.
+- HTTPS with a trusted, an untrusted and a wrongly named certificate. Addresses with a path or a query,
+  and odd tokens. A token that a server echoed wasn't printed.
+- Replies that are chunked, doubled, compressed, dripped or 2 GB long, closed connections, odd or huge
+  references, and `resume` against a rate limit or a server that fails every first try.
+- SIGINT, SIGTERM and SIGHUP during each call, saves that fail before and after a payout, too few file
+  descriptors, and closed or full outputs. No saved refund was lost, and none was paid twice.
+- 100 races of four different `add`s for one id with `settle`, `quote` and `resume`.
+- Order files with odd numbers, repeated fields or other encodings, 5,000 pairs at four prices, sizes
+  with invisible characters, empty options, and stray files or a copied order in the folder.
+- `resume` over 100,000 finished orders takes 5 s. The 3,000th settlement of an order takes 0.1 s, and a
+  pair that's been exchanged 1,000 times is refunded correctly.
+
+Still not tried: a network disk, desks run by different users, or a disk that's really full. Those need
+a mount or another user, which this review wasn't allowed.
