@@ -1253,6 +1253,22 @@ test "no other desk's choice can get in between a choice and its refund" {
   })
 }
 
+test "an option that's given twice is a wrong argument, even with the same value" {
+  with_desk(() => {
+    (arguments, option) = each(
+      ("quote 1001 C --to visa-4242 --to gift-77", "--to"),
+      ("quote 1001 C --to visa-4242 --to visa-4242", "--to"),
+      ("settle 1001 C --to visa-4242 --to gift-77", "--to"),
+      ("settle --to=gift-77 1001 C --agreed 40.00 --to gift-77", "--to"),
+      ("settle 1001 C --agreed 1.00 --agreed 40.00", "--agreed"),
+      ("settle 1001 C --agreed 40.00 --agreed=40.00", "--agreed"),
+    )
+    before = disk_contents()
+    expect run_command(arguments) == failure(2, "{option} was given twice (see --help)")
+    expect disk_contents() == before and Peers.calls == 0
+  })
+}
+
 test "the help shows how to choose a payment" {
   with_empty_desk(() => {
     expect run_command("{each("", "quote ", "settle ")}--help").stdout.contains("--to PAYMENT")
