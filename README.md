@@ -58,6 +58,8 @@ If they've thrown the voucher away, add `--to visa-4242`, and the card gets all 
 | `resume` | Makes every order's unconfirmed calls again, and prints the statement of each order that was unfinished. |
 | `show ORDER` | Prints the statement. |
 
+An option that's given twice is a wrong argument, even with the same value.
+
 Every command is safe to repeat. Orders are kept in the folder `RETURNS_DIR`, or else `data`. Make it
 once, by hand: if it's missing, every command does nothing and exits with 2. All the desks have to
 share that folder, since it's the only record of what has come back. If it's on a network disk, that

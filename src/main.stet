@@ -198,7 +198,7 @@ fn report(exit_code: u8, message: Str) -> u8 {
 }
 
 fn main() -> u8 {
-  command = cli.read<Command>("returns") catch e { return cli.report(e) }
+  command = cli.read<Command>("returns", reject_repeats: true) catch e { return cli.report(e) }
   run(command) catch e {
     match e {
       BadOrder(bad) => report(refused, "can't add the order: {bad.reason}")
