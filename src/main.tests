@@ -3,7 +3,7 @@ import sim
 import tasks
 import server/scenarios {
   Behavior, CommandResult, Peers, check_all_or_nothing, check_concurrent, main_host, peer_address,
-  set_peer, set_peer_behavior, read_file, run_command, start_command, write_file,
+  remove_file, set_peer, set_peer_behavior, read_file, run_command, start_command, write_file,
 }
 import ./fakes
 import ./samples
@@ -1575,5 +1575,24 @@ test "a desk that's waiting for the warehouse holds up no other order" {
     })
 
     expect ends[1] < 2s and ends[0] >= 4s
+  })
+}
+
+// ## Lost files
+
+const lock_file = "data/1001/lock"
+
+test "a refund isn't forgotten if the lock is cleared while another desk waits for the warehouse" {
+  with_desk(() => {
+    set_peer_behavior("warehouse", Behavior { delay: 3s })
+    exchange = start_command("settle 1001 A=43")
+    _ = tasks.sleep(500ms)
+    set_peer_behavior("warehouse", Behavior {})
+    remove_file(lock_file)
+    expect run_command("settle 1001 B").exit_code == 0 and exchange.wait_for_exit(1m) == 0
+
+    expect run_command("settle 1001 B=42").exit_code == 1
+    expect Peers.replacements() == "A.1" and Peers.refunded() == [3_750, 1_250]
+    expect_statement_to_be_true()
   })
 }
