@@ -1596,3 +1596,28 @@ test "a refund isn't forgotten if the lock is cleared while another desk waits f
     expect_statement_to_be_true()
   })
 }
+
+test "whenever the lock file is deleted or replaced, an order keeps what each desk did" {
+  with_desk(() => {
+    operation = each(1..=60)
+    is_replaced = each(false, true)
+    (run, rival) = sim.pause_at_file_operation(
+      operation,
+      5s,
+      () => run_command("settle 1001 A=43"),
+      _ => {
+        main_host().run_function(() => {
+          if is_replaced { io.save(lock_file, "") } else { io.remove(lock_file) }
+        })
+
+        run_command("settle 1001 B")
+      },
+    )
+
+    if operation == 60 { expect rival is none }  // So no operation was left out.
+    expect run.exit_code == 0 and (rival else run_command("settle 1001 B")).exit_code == 0
+    for scan in ["A", "B=42"] { expect run_command("settle 1001 {scan}").exit_code == 1 }
+    expect Peers.replacements() == "A.1" and Peers.refunded() == [3_750, 1_250]
+    expect_statement_to_be_true()
+  })
+}
