@@ -67,7 +67,7 @@ of orders to be shared, and never rolled back.
 - Each payment gets at most one refund for each settlement, and none of 0.00.
 - `settle` also retries its order's unconfirmed calls. Each run tries a call up to three times, for
   five seconds each, and waits up to about 30 seconds between them if the server sends Retry-After.
-  Another desk that wants the same order waits its turn.
+  Another desk that wants the same order waits its turn, even if the file `lock` has been deleted.
 - Adding the same order again changes nothing, and a different order with the same id is refused. So
   is one that lists a saving without reaching its minimum, or that has an unknown field. An order
   counts as different if its payments, or pairs of the same price, are listed in another order.
@@ -79,7 +79,8 @@ of orders to be shared, and never rolled back.
   refund that it doesn't have.
 - `resume` goes on past an order that's damaged, can't be read or stays unfinished, and exits with 2
   if any was damaged or unreadable.
-- `resume` waits five seconds for an order that another desk has, and then counts it as unfinished.
+- `resume` waits five seconds for an order that another desk has, and then counts it as unfinished. If
+  a desk on another machine has it next, that's another five.
 - If a statement can't be printed, the return stands. The command says so, and exits with 2.
 - `quote` needs no server settings, and doesn't wait for another desk. It refuses what `settle` would.
   It holds neither a size nor a price, so only `--agreed` makes it binding. It never opens the order's

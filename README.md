@@ -69,6 +69,12 @@ has to support file locks between machines.
 returns, don't add it again in another folder, or put back an old copy of it. A pair could then be
 settled twice, a card overpaid, or a refund called sent that never was.
 
+**Between machines, desks depend on the file `lock` in each order's folder.** Desks on one machine
+take turns even if it's deleted or replaced, since they lock the folder too. Another machine may not
+see that lock, and an older build doesn't take it. With either of those, deleting or replacing the file
+during a run can get a paid refund forgotten, and a pair settled twice. There's never a stale lock to
+clear, since a lock ends with its run.
+
 | Exit code | Meaning |
 |-|-|
 | 0 | It's done. |
@@ -183,8 +189,6 @@ above it. What it says and does without the folder of orders is only tested.
   other desks, is only tested, and only on one machine. No test uses a network disk.
 - So it's also only tested that an agreed amount or a choice stands after a crash, and that no other
   desk can get in between its check and the save.
-- Keeping desks apart depends on the file `lock` in each order's folder. Don't delete or replace it: if
-  a run is under way, a refund that was paid can be forgotten (bug 1 in [REVIEWS.md](REVIEWS.md)).
 - They can't cover the servers. One that forgets a key may pay twice.
 - An order that was saved with ids of over 64 characters may need keys that are too long for a server.
 - They don't rule out a panic, or say that a sound order is always accepted, loaded and saved. Nor do

@@ -41,6 +41,7 @@ claim never uses files except [
   file_details.make_folder,
   io.sync_parent,
   io.open_to_write,
+  io.lock,
   io.File.lock,
 ]
 

@@ -82,16 +82,17 @@ pub fn Store.order_ids(self) -> List<Id> {
 // Keeps other runs from changing this order, until the result is dropped. Fails with `busy` if
 // another run doesn't let go in time.
 //
-// It locks a file, since other machines may not see a lock on a shared folder. `io.lock` would make
-// one that no other user could open.
-pub fn Store.lock(self, id: Id) -> io.File {
-  path: Path = "{@folder}/{id}/lock"
-  file = io.open_to_write(path, durable: false) catch io.Error { reason: :missing, .. } {
+// It locks the order's folder, since someone may delete or replace a file in it. It locks a file
+// too, since other machines may not see a lock on a shared folder. `io.lock` would make one that no
+// other user could open.
+pub fn Store.lock(self, id: Id) -> (io.Lock, io.File) {
+  folder = io.lock("{@folder}/{id}/", @lock_wait) catch io.Error { reason: :missing, .. } {
     fail Refusal.unknown_order(id)
   }
 
+  file = io.open_to_write("{@folder}/{id}/lock", durable: false)
   file.lock(@lock_wait)
-  file
+  (folder, file)
 }
 
 pub fn Store.load(self, id: Id) -> Account {

@@ -10,6 +10,7 @@ import re
 import subprocess
 import sys
 import threading
+import time
 import unittest.mock
 
 examples = pathlib.Path(__file__).resolve().parent.parent / "examples"
@@ -110,6 +111,25 @@ def test_a_desk_locks_a_file_that_other_desks_can_open():
     assert locked[0].stat().st_mode == (folder / "account.json").stat().st_mode
 
 
+def test_a_cleared_lock_lets_no_other_desk_in():
+    pathlib.Path("order.json").write_text((examples / "order.json").read_text().replace("1001", "cleared"))
+    returns("add", "order.json")
+    rivals = []
+
+    def reserve(request):
+        os.remove("data/cleared/lock")
+        rivals.append(subprocess.Popen([os.environ["PROGRAM"], "settle", "cleared", "B"], stdout=subprocess.DEVNULL))
+        time.sleep(0.5)
+        assert not os.path.exists("data/cleared/lock")
+        return Servers.reserve(servers, request)
+
+    with unittest.mock.patch.object(servers, "reserve", reserve):
+        returns("settle", "cleared", "A=43")
+    assert [rival.wait() for rival in rivals] == [0]
+    assert returns("show", "cleared").count("sent, reference") == 2
+    assert subprocess.run([os.environ["PROGRAM"], "settle", "cleared", "B=43"], capture_output=True).returncode == 1
+
+
 def files():
     return {path: path.stat().st_mtime_ns for path in pathlib.Path("data").rglob("*")}
 
@@ -193,6 +213,7 @@ test_the_example()
 test_a_mistyped_size()
 test_an_old_order_with_long_ids()
 test_a_desk_locks_a_file_that_other_desks_can_open()
+test_a_cleared_lock_lets_no_other_desk_in()
 test_a_quote_neither_waits_nor_writes()
 test_a_huge_order()
 test_choices_on_a_huge_order()
