@@ -1621,3 +1621,25 @@ test "whenever the lock file is deleted or replaced, an order keeps what each de
     expect_statement_to_be_true()
   })
 }
+
+const lost_record = "the file of order 1001 is damaged: account.json is missing from its folder"
+
+test "an order whose record is lost is damaged, until the record is put back" {
+  with_desk(() => {
+    expect run_command("settle 1001 C").exit_code == 0
+    record = read_file(account_file) else panic("it was saved")
+    remove_file(account_file)
+
+    before = (disk_contents(), Peers.calls)
+    for command in ["add order.json", "show 1001", "quote 1001 A", "settle 1001 A"] {
+      expect run_command(command) == failure(2, lost_record)
+    }
+
+    expect run_command("resume") == failure(2, "order 1001 wasn't resumed: {lost_record}")
+    expect (disk_contents(), Peers.calls) == before
+
+    write_file(account_file, record)
+    expect run_command("settle 1001 A").exit_code == 0 and Peers.refunded() == [7_500, 2_500]
+    expect_statement_to_be_true()
+  })
+}
