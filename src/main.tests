@@ -1643,3 +1643,63 @@ test "an order whose record is lost is damaged, until the record is put back" {
     expect_statement_to_be_true()
   })
 }
+
+fn files_of_the_order() -> List<Text> { main_host().run_function(() => io.list_names("data/1001")) }
+
+// Tries to settle the whole order afresh. It may be called damaged, but then nothing is sent.
+fn expect_no_fresh_start() {
+  calls = Peers.calls
+  runs = ["add order.json", "settle 1001 A", "settle 1001 B C"].map(command => run_command(command))
+  if read_file(account_file) is none {
+    expect runs.all(run => run == failure(2, lost_record)) and Peers.calls == calls
+  } else {
+    expect runs.all(run => run.exit_code == 0) and Peers.refunded() == [13_500, 4_500]
+    expect_statement_to_be_true()
+  }
+}
+
+test "whichever file an order loses, even after its lock, it doesn't start afresh" {
+  with_desk(() => {
+    expect run_command("settle 1001 C").exit_code == 0
+    if each(false, true) { remove_file(lock_file) }
+    remove_file("data/1001/{each(files_of_the_order())}")
+    expect_no_fresh_start()
+  })
+}
+
+test "nor does an order that an older build saved, with or without its lock" {
+  with_desk(() => {
+    expect run_command("settle 1001 C").exit_code == 0
+    for name in files_of_the_order() {
+      if name is not "account.json" | "lock" { remove_file("data/1001/{name}") }
+    }
+
+    if each(false, true) {
+      remove_file(lock_file)
+      expect run_command(each("settle 1001 C", "add order.json")).exit_code == 0
+      remove_file(lock_file)
+    }
+
+    remove_file(account_file)
+    expect_no_fresh_start()
+  })
+}
+
+test "whenever a file is lost while a desk is at work, the order doesn't start afresh" {
+  with_desk(() => {
+    lost = each(files_of_the_order())
+    operation = each(1..=60)
+    (_, rival) = sim.pause_at_file_operation(
+      operation,
+      5s,
+      () => run_command("settle 1001 C"),
+      _ => {
+        main_host().run_function(() => io.remove("data/1001/{lost}"))
+        run_command("add order.json")
+      },
+    )
+
+    if operation == 60 { expect rival is none }  // So no operation was left out.
+    expect_no_fresh_start()
+  })
+}
