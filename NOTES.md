@@ -5,6 +5,9 @@
   all there, but rule 2 forbids that. So that payment is filled, and the others get the rest: on order
   1001, `B --to gift-77` puts 45.00 on the voucher and 5.00 on the card. Refusing instead would strand
   a sold-out size's refund. It does mean that money can still go to a voucher that was thrown away.
+- An older build's interrupted `add` can leave a folder with just `lock`, and so does an order of that
+  build's that has lost its record. Should `add` refuse it or start it? It refuses it as damaged, since
+  rule 13 outranks repeating that `add`. This build's own interrupted `add` can always be repeated.
 
 ## Rules that must always hold
 1. A pair that I return gets me one exchange or one refund, never both, and never two, however
@@ -23,6 +26,8 @@
     allotted just what that section shows.
 11. My pairs are never taken back for less than I agreed, whatever other desks do meanwhile.
 12. Choosing where my refunds go never changes how much I get back.
+13. Losing one file of my order never gets a pair settled twice, or a refund called sent that wasn't,
+    within the limits that README.md gives.
 
 The servers must remember their answer to each key for good, and offer nothing more: they don't refuse
 a second return of a pair, or list what they've done. So rules 1, 2, 5 and 7 also need the one folder
@@ -76,7 +81,8 @@ of orders to be shared, and never rolled back.
   under keys that aren't shortened.
 - An order's amounts may add up to 2^53 - 1 cents, the most that every JSON reader carries exactly.
 - A damaged order is reported and never overwritten. That includes one with a confirmation for a
-  refund that it doesn't have.
+  refund that it doesn't have, and one whose folder has lost its record. A folder that has no record,
+  `added` or `lock` is no order, whatever else is in it.
 - `resume` goes on past an order that's damaged, can't be read or stays unfinished, and exits with 2
   if any was damaged or unreadable.
 - `resume` waits five seconds for an order that another desk has, and then counts it as unfinished. If

@@ -69,6 +69,14 @@ has to support file locks between machines.
 returns, don't add it again in another folder, or put back an old copy of it. A pair could then be
 settled twice, a card overpaid, or a refund called sent that never was.
 
+**An order whose folder has lost `account.json` is damaged.** Every command says so, leaves it alone
+and exits with 2, though `resume` goes on with the other orders. Putting the latest record back mends
+it. The loss is noticed by the empty files `added` and `lock`, so leave them there. It can't be
+noticed if the whole folder goes, or all of those files do, and the order then counts as never added.
+An older build doesn't notice it at all. An order that one saved has only `lock`, until it's next
+added or saved. If an older build's `add` was interrupted, it may have left `lock` and no record. That
+counts as damaged too, so remove the folder if you're sure that the order has had no returns.
+
 **Between machines, desks depend on the file `lock` in each order's folder.** Desks on one machine
 take turns even if it's deleted or replaced, since they lock the folder too. Another machine may not
 see that lock, and an older build doesn't take it. With either of those, deleting or replacing the file
@@ -185,8 +193,10 @@ above it. What it says and does without the folder of orders is only tested.
 
 - They're about one run at a time. A save is proved to keep every outcome and confirmation that the
   run loaded, and a load to return just what the order's file holds. It says that there's no such
-  order only if that file is missing. That the next run reads what this one saved, despite crashes and
-  other desks, is only tested, and only on one machine. No test uses a network disk.
+  order only if that file is missing and no sign was found that it had been added, and only then does
+  `add` start a record. That the signs are there is only tested. That the next run reads what this one
+  saved, despite crashes and other desks, is only tested, and only on one machine. No test uses a
+  network disk.
 - So it's also only tested that an agreed amount or a choice stands after a crash, and that no other
   desk can get in between its check and the save.
 - They can't cover the servers. One that forgets a key may pay twice.

@@ -30,14 +30,17 @@ claim never uses network except [Payments.refund, Warehouse.reserve]
 
 // No command saves an account without what it had before, so no return is forgotten.
 claim before Store.save(_, saving) {
-  (last Store.load returned loaded and accounts.follows(loaded, saving))
-    or Store.load(_, saving.order.sale.id) failed store.Refusal
+  last Store.load returned loaded and accounts.follows(loaded, saving)
 }
+
+// An order is only started by `add`, whose claims say when.
+claim never uses io.save_new except [Store.add]
 
 // Nothing else writes to a file or removes one.
 claim never uses files except [
   files.read,
   Store.save,
+  io.save_new,
   file_details.make_folder,
   io.sync_parent,
   io.open_to_write,
@@ -114,7 +117,7 @@ fn add(orders_store: Store, file: Path) {
 // It needs no lock, since each save replaces an order's file all at once.
 fn quote(orders_store: Store, id: Id, scanned: [Scan], chosen: Id?) {
   // A quote changes no file, takes no lock and calls no server.
-  claim never uses files except [io.read, io.sync_parent]
+  claim never uses files except [io.read, io.exists, io.sync_parent]
   claim never uses network
 
   var account = orders_store.load(id)

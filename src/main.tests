@@ -1703,3 +1703,30 @@ test "whenever a file is lost while a desk is at work, the order doesn't start a
     expect_no_fresh_start()
   })
 }
+
+test "resume goes on past an order whose record is lost" {
+  with_two_orders(() => {
+    Peers.decline("amex-9")
+    expect run_command("settle 1002 B").exit_code == 3
+    Peers.recover()
+    remove_file(account_file)
+
+    run = run_command("resume")
+    expect run.exit_code == 2 and Peers.refunded("1002") == [1_350, 4_050, 2_700]
+    expect run.stderr == "returns: order 1001 wasn't resumed: {lost_record}\n"
+  })
+}
+
+test "whatever fails in an add, and whatever is tried next, the order isn't called damaged" {
+  with_empty_desk(() => {
+    _ = simulate(() => run_command("add order.json"))
+    expect run_command(each("settle 1001 B", "resume", "show 1001")).exit_code != 2
+    expect run_command("add order.json").exit_code == 0
+  })
+}
+
+test "an order that's being added isn't called damaged" {
+  with_empty_desk(() => {
+    check_concurrent(each("show 1001", "quote 1001 B", "resume"), "add order.json")
+  })
+}

@@ -1,4 +1,7 @@
 // Keeps each order's account in a folder of its own, as ID/account.json.
+//
+// The empty files `added` and `lock` are only made once that record is on the disk. So a folder
+// with either of them and no record has lost it, and wasn't just left by an interrupted `add`.
 import file_details
 import io
 import json { Json }
@@ -49,6 +52,16 @@ data Saved {
 
 Saved is Json { is_saved = true }
 
+fn Saved.of(account: Account) -> Saved {
+  Saved {
+    sale: account.order.sale,
+    histories: account.histories,
+    settlements: account.settlements,
+    confirmations: account.confirmations,
+    chosen: account.chosen,
+  }
+}
+
 spec fn Saved.describes(self, account: Account) -> Bool {
   @sale == account.order.sale
     and @histories == account.histories
@@ -66,17 +79,42 @@ pub fn Store.add(self, take order: Order) {
   file_details.make_folder(folder, 0o777, durable: false) catch io.Error { reason: :exists, .. } {}
   io.sync_parent(folder)  // Even if it was there, since whoever made it may have been killed.
 
+  @start_if_unknown(order)
   _lock = @lock(id)
-  account = @load(id) catch Refusal(_) { Account.open(order) }
-  if account.order != order { fail Refusal.id_taken(id) }
-  @save(account)
+  if @load(id).order != order { fail Refusal.id_taken(id) }
+  @mark_as_added(id)
+  io.sync_parent(@file(id))
+}
+
+// A desk on another machine may be adding the same id, and then the first record stands.
+fn Store.start_if_unknown(self, order: Order) {
+  claim before io.save_new(path, _, _) {
+    path == @file(order.sale.id) and Store.read(_, order.sale.id) failed Refusal
+  }
+
+  _lock = @lock_folder(order.sale.id)
+  _ = @read(order.sale.id) catch Refusal(_) {
+    contents = json.encode(Saved.of(Account.open(order)))
+    io.save_new(@file(order.sale.id), contents) catch io.Error { reason: :exists, .. } {}
+    return
+  }
+}
+
+fn Store.mark_as_added(self, id: Id) {
+  path: Path = "{@folder}/{id}/added"
+  if not io.exists(path) { _ = io.open_to_write(path, durable: false) }
+}
+
+// An older build left no `added`, and someone may clear a `lock`.
+fn Store.was_added(self, id: Id) -> Bool {
+  io.exists("{@folder}/{id}/added") or io.exists(@lock_file(id))
 }
 
 // Leaves out stray files, and any folder that an interrupted `add` left empty. An order that
 // can't be looked at is listed, so that loading it reports the fault and the others aren't held up.
 pub fn Store.order_ids(self) -> List<Id> {
   ids = io.list_names(@folder).filter_map(name => Id.of(name))
-  ids.filter(id => io.exists(@file(id)) catch _ { true })
+  ids.filter(id => (io.exists(@file(id)) or @was_added(id)) catch _ { true })
 }
 
 // Keeps other runs from changing this order, until the result is dropped. Fails with `busy` if
@@ -86,13 +124,40 @@ pub fn Store.order_ids(self) -> List<Id> {
 // too, since other machines may not see a lock on a shared folder. `io.lock` would make one that no
 // other user could open.
 pub fn Store.lock(self, id: Id) -> (io.Lock, io.File) {
-  folder = io.lock("{@folder}/{id}/", @lock_wait) catch io.Error { reason: :missing, .. } {
-    fail Refusal.unknown_order(id)
-  }
-
-  file = io.open_to_write("{@folder}/{id}/lock", durable: false)
+  folder = @lock_folder(id)
+  if not io.exists(@lock_file(id)) { _ = @read(id) }  // It mustn't be made without a record.
+  file = io.open_to_write(@lock_file(id), durable: false)
   file.lock(@lock_wait)
   (folder, file)
+}
+
+fn Store.lock_folder(self, id: Id) -> io.Lock {
+  io.lock("{@folder}/{id}/", @lock_wait) catch io.Error { reason: :missing, .. } {
+    fail Refusal.unknown_order(id)
+  }
+}
+
+fn Store.read(self, id: Id) -> List<u8> {
+  // `add` starts an unknown order afresh, so one whose record is lost or merely can't be read
+  // mustn't count as that.
+  claim if fails Refusal(_) {
+    io.read failed io.Error { reason: :missing, .. }
+      and any Store.was_added(_, wanted) returned was_added { wanted == id and not was_added }
+  }
+
+  contents = io.read(@file(id)) catch io.Error { reason: :missing, .. } {
+    if not @was_added(id) { fail Refusal.unknown_order(id) }
+
+    // It may have been added only just now.
+    io.read(@file(id)) catch io.Error { reason: :missing, .. } {
+      fail Damaged { order: id, reason: "account.json is missing from its folder" }
+    }
+  }
+
+  // An earlier run may have died halfway through a save. A power cut mustn't undo that save once
+  // this run has reported it, or refused something because of it.
+  io.sync_parent(@file(id))
+  contents
 }
 
 pub fn Store.load(self, id: Id) -> Account {
@@ -106,17 +171,9 @@ pub fn Store.load(self, id: Id) -> Account {
     }
   }
 
-  // `add` starts an unknown order afresh, so one that merely can't be read mustn't count as that.
   claim if fails Refusal(_) { io.read failed io.Error { reason: :missing, .. } }
 
-  contents = io.read(@file(id)) catch io.Error { reason: :missing, .. } {
-    fail Refusal.unknown_order(id)
-  }
-
-  // An earlier run may have died halfway through a save. A power cut mustn't undo that save once
-  // this run has reported it, or refused something because of it.
-  io.sync_parent(@file(id))
-
+  contents = @read(id)
   saved = json.decode_saved<Saved>(contents) catch e { fail Damaged { order: id, reason: "{e}" } }
   Saved { sale, histories, settlements, confirmations, chosen } = take saved
 
@@ -139,7 +196,7 @@ pub fn Store.load(self, id: Id) -> Account {
 // The caller has to hold the order's lock.
 pub fn Store.save(self, account: Account) {
   claim io.save.calls.size <= 1
-  claim never uses files except [io.save]
+  claim never uses files except [io.save, Store.mark_as_added]
   claim if succeeds {
     any io.save(path, contents, durable) returned _ {
       path == @file(account.order.sale.id) and durable and json.spells(contents, Saved {
@@ -152,17 +209,12 @@ pub fn Store.save(self, account: Account) {
     }
   }
 
-  saved = Saved {
-    sale: account.order.sale,
-    histories: account.histories,
-    settlements: account.settlements,
-    confirmations: account.confirmations,
-    chosen: account.chosen,
-  }
-
-  io.save(@file(account.order.sale.id), json.encode(saved))
+  @mark_as_added(account.order.sale.id)  // An older build's `add` didn't.
+  io.save(@file(account.order.sale.id), json.encode(Saved.of(account)))
 }
 
 fn Store.order_folder(self, id: Id) -> Path { "{@folder}/{id}" }
 
 fn Store.file(self, id: Id) -> Path { "{@folder}/{id}/account.json" }
+
+fn Store.lock_file(self, id: Id) -> Path { "{@folder}/{id}/lock" }
