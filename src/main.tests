@@ -1730,3 +1730,23 @@ test "an order that's being added isn't called damaged" {
     check_concurrent(each("show 1001", "quote 1001 B", "resume"), "add order.json")
   })
 }
+
+// ## Faults that stop a return
+
+const saved_notice =
+  "returns: order 1001 is saved, so keep the pairs and run `returns resume` later\n"
+
+test "a return that outgrows the limit on a file's size is said to be saved" {
+  with_desk(() => {
+    main_host().edit_disk(disk => { disk.max_file_size = 750 })
+    run = run_command("settle 1001 A=43 B")
+    expect Peers.replacements() == "A.1"
+    expect run.exit_code == 2 and run.stdout == "" and run.stderr.lines().size == 2
+    expect run.stderr.starts_with("returns: \"{account_file}\": ")
+      and run.stderr.ends_with(saved_notice)
+
+    main_host().edit_disk(disk => { disk.max_file_size = 1 << 30 })
+    expect run_command("resume").exit_code == 0 and Peers.refunded() == [3_750, 1_250]
+    expect_statement_to_be_true()
+  })
+}
