@@ -1745,8 +1745,61 @@ test "a return that outgrows the limit on a file's size is said to be saved" {
     expect run.stderr.starts_with("returns: \"{account_file}\": ")
       and run.stderr.ends_with(saved_notice)
 
-    main_host().edit_disk(disk => { disk.max_file_size = 1 << 30 })
+    mend_disk()
     expect run_command("resume").exit_code == 0 and Peers.refunded() == [3_750, 1_250]
     expect_statement_to_be_true()
+  })
+}
+
+fn mend_disk() {
+  main_host().edit_disk(disk => {
+    disk.max_file_size = 1 << 30
+    disk.syncs_before_failure = none
+    disk.failing_calls = []
+  })
+}
+
+// A quote notes each scan that repeats a saved one.
+fn are_both_scans_saved() -> Bool {
+  run_command("quote 1001 A=43 B").stderr.count("has already been handed back") == 2
+}
+
+type DiskFault = failing_call | failing_syncs | size_limit
+
+test "whichever fault stops a return, it's said to be saved just if all of its scans are" {
+  with_desk(() => {
+    earlier = each("", "A=43", "A=43 B")
+    if earlier != "" { expect run_command("settle 1001 {earlier}").exit_code == 0 }
+    fault = each(DiskFault.all)
+    step = each(0..=120)
+    main_host().edit_disk(disk => match fault {
+      :failing_call => { disk.failing_calls = [step] }
+      :failing_syncs => { disk.syncs_before_failure = step }
+      :size_limit => { disk.max_file_size = step * 10 }
+    })
+
+    run = run_command("settle 1001 A=43 B")
+    mend_disk()
+    if step == 120 { expect run.exit_code == 0 }  // So no fault was left out.
+    if run.exit_code == 0 { return }
+
+    // If the folder of orders can't be opened, nothing is known of an earlier run's scans.
+    has_opened = not run.stderr.starts_with(`returns: "data":`)
+    expect run.exit_code == 2 and run.stderr.contains(`returns: "data`)
+    expect run.stderr.ends_with(saved_notice) == (has_opened and are_both_scans_saved())
+  })
+}
+
+test "a return that has called a server is said to be saved, even if the disk is then gone" {
+  with_desk(() => {
+    step = each(0..=120)
+    main_host().edit_disk(disk => { disk.failing_calls = [step] + List.filled<Int>(100, 0) })
+    run = run_command("settle 1001 A=43 B")
+    mend_disk()
+    if step == 120 { expect run.exit_code == 0 }  // So no fault was left out.
+    if run.exit_code == 0 { return }
+
+    if Peers.calls > 0 { expect run.stderr.ends_with(saved_notice) }
+    if run.stderr.contains("is saved") { expect are_both_scans_saved() }
   })
 }
