@@ -28,6 +28,7 @@
 12. Choosing where my refunds go never changes how much I get back.
 13. Losing one file of my order never gets a pair settled twice, or a refund called sent that wasn't,
     within the limits that README.md gives.
+14. If `settle` reports a fault after saving my return, it says that the return is saved.
 
 The servers must remember their answer to each key for good, and offer nothing more: they don't refuse
 a second return of a pair, or list what they've done. So rules 1, 2, 5 and 7 also need the one folder
@@ -88,6 +89,9 @@ of orders to be shared, and never rolled back.
 - `resume` waits five seconds for an order that another desk has, and then counts it as unfinished. If
   a desk on another machine has it next, that's another five.
 - If a statement can't be printed, the return stands. The command says so, and exits with 2.
+- After a fault with an order's files, `settle` says that the order is saved if its record has every
+  scan, even from an earlier run or a save whose last sync failed. If only its `--to` is missing, it
+  says that too. `resume` gives just the fault.
 - `quote` needs no server settings, and doesn't wait for another desk. It refuses what `settle` would.
   It holds neither a size nor a price, so only `--agreed` makes it binding. It never opens the order's
   lock or saves it, so it doesn't meet the faults that `settle` may have with those.

@@ -87,8 +87,14 @@ clear, since a lock ends with its run.
 |-|-|
 | 0 | It's done. |
 | 1 | The order, a scan, the chosen payment or the agreed amount was refused, and nothing has changed. |
-| 2 | An argument, a setting or a file is at fault. Mend that, and run the command again. |
+| 2 | An argument, a setting or a file is at fault. Mend that, and run the command again. The return may be saved all the same. |
 | 3 | The return is saved, but isn't finished. If a size doesn't exist, scan the tag that's named again. If a server hasn't confirmed part of it, or `resume` found another desk busy with it, run `resume` later. |
+
+**After any failed or interrupted `settle`, check `show` before you hand shoes back.** Keep each pair
+that it lists in a settlement or under "Not settled yet", and keep them all until it can be shown. If a
+fault stops `settle` after its scans are saved, it gives the fault and adds "order 1001 is saved, so
+keep the pairs and run `returns resume` later". But a run that's killed says nothing, and neither does
+one that can't tell, as when the disk fails in the middle of the first save and then can't be read.
 
 If the warehouse says that there's no such size, as it does here for `A=4e`, nothing is reserved or
 refunded. The pair is listed under "Not settled yet" until it's scanned for another size, or for a
@@ -185,6 +191,12 @@ These are proved of quotes and agreed amounts:
   The order's refunds then grow by at least that much, whatever the warehouse says. This holds the
   total only. Unless you give `--to` as well, another desk's choice since the quote decides who gets it.
 - An amount is refused only if it's wrong and a scan is new. Nothing is then saved or sent.
+
+These are proved of what `settle` says after a fault:
+
+- If a fault stops it after a save has gone through, it goes on to report that the order is saved.
+- It only reports that if a save went through, or if the record that it then reads has every scan.
+  That it finds scans there, after a save that failed at its last step, is only tested.
 
 It's also proved that the only folder a command makes is an order's own, by a call that makes none
 above it. What it says and does without the folder of orders is only tested.

@@ -234,6 +234,15 @@ pub spec fn Account.has_taken_back(self, scan: Scan) -> Bool {
   }
 }
 
+pub fn Account.has_all(self, scanned: [Scan]) -> Bool {
+  claim result == every scan in scanned { @has_taken_back(scan) }
+
+  scanned.all(
+    scan => @order.sale.pairs.find_where(bought => bought.tag == scan.tag.original) is some(pair)
+      and @histories[pair].wish(scan.tag.generation) == scan.wish
+  )
+}
+
 // Each pair has been handed back at most once, and nothing has been settled.
 pub spec fn has_only_taken_back(earlier: Account, later: Account) -> Bool {
   later.order == earlier.order

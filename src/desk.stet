@@ -2,6 +2,7 @@
 //
 // Each call is saved before it's made, and has the same idempotency key in every run. So after any
 // failure, the next run can make every unanswered call again.
+import io
 import ./accounts { Account, Payout, Reservation }
 import ./histories { Answer }
 import ./money { Amount }
@@ -18,6 +19,13 @@ pub data NotAsAgreed { refund: Amount, agreed: Amount }
 
 pub NotAsAgreed is Shown {
   fn text(self) -> Text { "the refund would be {@refund}, not {@agreed}" }
+}
+
+// A fault that came after the scans and the choice were saved.
+pub data Stopped { cause: io.Error }
+
+pub Stopped is Shown {
+  fn text(self) -> Text { "{@cause}" }
 }
 
 // Takes back all of the scanned pairs or none, and then does all that it can of the order's
@@ -76,6 +84,9 @@ pub fn Desk.settle(self, id: Id, scanned: [Scan], agreed: Amount?, chosen: Id?) 
   }
 
   claim if fails accounts.Refusal(_) { Store.save never called }
+
+  // A failure says whether a save had gone through.
+  claim if fails { (fails Stopped(_)) == (Store.save returned _) }
 
   // A new scan is saved only if its quote is for just the agreed amount, and no later save leaves
   // the customer with less.
@@ -160,9 +171,9 @@ pub fn Desk.settle(self, id: Id, scanned: [Scan], agreed: Amount?, chosen: Id?) 
     quotes.settles_as_quoted(asked, answers, stock, account)
   }
 
-  @store.save(account)
+  @store.save(account) catch e { fail Stopped { cause: e } }
   @send_payouts(edit account)
-  @store.save(account)
+  @store.save(account) catch e { fail Stopped { cause: e } }
   account
 }
 

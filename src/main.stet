@@ -146,6 +146,49 @@ fn settle(returns_desk: Desk, id: Id, scanned: [Scan], agreed: Amount?, chosen: 
   report(exit_code, "order {id} isn't finished, so run `returns resume` later")
 }
 
+// Settles a customer's scans. After a fault, the clerk has to know whether to hand the pairs back.
+fn take_back(returns_desk: Desk, id: Id, scanned: [Scan], terms: Terms) -> u8 {
+  // The order is only said to be saved if a save went through, or its record has every scan.
+  claim before report_saved(_) {
+    Store.save returned _
+      or any Store.load_after_fault(_, wanted) returned found {
+        wanted == id
+          and found is some(account)
+          and every scan in scanned { account.has_taken_back(scan) }
+      }
+  }
+
+  // It's always said if a fault stops the desk after a save.
+  claim not (Store.save returned _) or Desk.settle returned _ or report_saved(id) called
+
+  settle(returns_desk, id, scanned, terms.agreed, terms.to) catch e {
+    match e {
+      desk.Stopped(fault) => {
+        _ = report(failed, "{fault}")
+        report_saved(id)
+      }
+      io.Error(fault) => {
+        _ = report(failed, "{fault}")
+        account = returns_desk.store.load_after_fault(id) else return failed
+        if not account.has_all(scanned) { return failed }
+        if terms.to is some(payment) and account.chosen != payment {
+          _ = report(
+            failed,
+            "--to {payment} isn't saved, so run this command again before `resume`",
+          )
+        }
+
+        report_saved(id)
+      }
+      else => fail e
+    }
+  }
+}
+
+fn report_saved(id: Id) -> u8 {
+  report(failed, "order {id} is saved, so keep the pairs and run `returns resume` later")
+}
+
 // An order that can't be finished, or even read, holds up no other.
 fn resume(returns_desk: Desk) -> u8 {
   claim if fails { Store.order_ids failed _ }
@@ -188,8 +231,7 @@ fn run(command: Command) -> u8 {
   match command {
     :add(file) => add(orders_store, file.path())
     :quote(id, scanned, terms) => quote(orders_store, id, scanned, terms.to)
-    :settle(id, scanned, terms) =>
-      return settle(open_desk(orders_store), id, scanned, terms.agreed, terms.to)
+    :settle(id, scanned, terms) => return take_back(open_desk(orders_store), id, scanned, terms)
     :resume => return resume(open_desk(orders_store))
     :show(id) => io.write_stdout(statements.statement(orders_store.load(id)))
   }

@@ -1803,3 +1803,23 @@ test "a return that has called a server is said to be saved, even if the disk is
     if run.stderr.contains("is saved") { expect are_both_scans_saved() }
   })
 }
+
+test "a choice that a fault kept from being saved isn't taken for saved with its repeated scans" {
+  with_desk(() => {
+    expect run_command("settle 1001 B").exit_code == 0
+    main_host().edit_disk(disk => { disk.max_file_size = 100 })
+    expect run_command("settle 1001 B --to gift-77").stderr.ends_with(
+      "returns: --to gift-77 isn't saved, so run this command again before `resume`\n"
+        + saved_notice
+    )
+  })
+}
+
+test "resume gives just the fault that stops it, since it has no pairs to hand back" {
+  with_desk(() => {
+    main_host().edit_disk(disk => { disk.max_file_size = 750 })
+    fault = copy run_command("settle 1001 A=43 B").stderr.lines()[0]
+    expect run_command("resume")
+      == failure(2, fault.replace("returns: ", "order 1001 wasn't resumed: "))
+  })
+}

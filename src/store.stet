@@ -173,7 +173,25 @@ pub fn Store.load(self, id: Id) -> Account {
 
   claim if fails Refusal(_) { io.read failed io.Error { reason: :missing, .. } }
 
-  contents = @read(id)
+  decode(id, @read(id))
+}
+
+// Returns what the next run would load, for a caller that has just met a fault. A save can fail in
+// its last sync, when its record has already replaced the old one.
+pub fn Store.load_after_fault(self, id: Id) -> Account? {
+  contents = io.read(@file(id)) catch _ { return none }
+  io.sync_parent(@file(id)) catch _ {}
+  decode(id, contents) catch _ { none }
+}
+
+fn decode(id: Id, contents: [u8]) -> Account {
+  claim if succeeds { result.order.sale.id == id }
+  claim if succeeds {
+    any found: Saved {
+      json.means_as_saved(json.unmarked(contents), found) and found.describes(result)
+    }
+  }
+
   saved = json.decode_saved<Saved>(contents) catch e { fail Damaged { order: id, reason: "{e}" } }
   Saved { sale, histories, settlements, confirmations, chosen } = take saved
 

@@ -7,6 +7,7 @@ import json
 import os
 import pathlib
 import re
+import resource
 import subprocess
 import sys
 import threading
@@ -130,6 +131,22 @@ def test_a_cleared_lock_lets_no_other_desk_in():
     assert subprocess.run([os.environ["PROGRAM"], "settle", "cleared", "B=43"], capture_output=True).returncode == 1
 
 
+def test_a_return_that_outgrows_the_size_limit_is_said_to_be_saved():
+    pathlib.Path("order.json").write_text((examples / "order.json").read_text().replace("1001", "full"))
+    returns("add", "order.json")
+    run = subprocess.run(
+        [os.environ["PROGRAM"], "settle", "full", "A=43", "B"],
+        capture_output=True,
+        text=True,
+        preexec_fn=lambda: resource.setrlimit(resource.RLIMIT_FSIZE, (750, 750)),
+    )
+    fault, notice = run.stderr.splitlines()
+    assert run.returncode == 2 and "data/full/account.json" in fault, run
+    assert notice == "returns: order full is saved, so keep the pairs and run `returns resume` later"
+    returns("resume")
+    assert refunded("full") == {"visa-4242": 3750, "gift-77": 1250}
+
+
 def files():
     return {path: path.stat().st_mtime_ns for path in pathlib.Path("data").rglob("*")}
 
@@ -214,6 +231,7 @@ test_a_mistyped_size()
 test_an_old_order_with_long_ids()
 test_a_desk_locks_a_file_that_other_desks_can_open()
 test_a_cleared_lock_lets_no_other_desk_in()
+test_a_return_that_outgrows_the_size_limit_is_said_to_be_saved()
 test_a_quote_neither_waits_nor_writes()
 test_a_huge_order()
 test_choices_on_a_huge_order()
