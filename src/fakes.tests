@@ -8,6 +8,10 @@ const paid: Map<(Text, Text), Int> = Map.of_pairs([
   (("1002", "gift-77"), 2_400),
   (("1002", "visa-4242"), 7_200),
   (("1002", "amex-9"), 4_800),
+  (("7", "gift-1"), 10_000),
+  (("7", "visa"), 10_000),
+  (("7", "amex"), 10_000),
+  (("7", "gift-2"), 1_000),
 ])
 
 // The SKU of each pair, by its order and its tag.

@@ -1126,6 +1126,51 @@ test "a chosen payment gets no more than it paid, even while that's owed, and no
   })
 }
 
+// An order with no offers and four payments, of which amex paid 100.00 and gift-2 paid 10.00.
+fn four_payment_sale(id: Str, prices: [Int], gift: Int = 10_000, visa: Int = 10_000) -> Text {
+  shoes: [(Str, Str, Str)] = [
+    ("A", "BOOT", "Winter Boot"),
+    ("B", "TRAIL", "Trail Runner"),
+    ("C", "SANDAL", "Beach Sandal"),
+    ("D", "SLIPPER", "House Slipper"),
+  ]
+  var pairs = List<Text>()
+  for at, cents in prices {
+    (tag, sku, name) = shoes[at]
+    pairs.push("""
+      \{"tag":"{tag}","sku":"{sku}","name":"{name}","size":"42","cents":{cents}}
+      """)
+  }
+
+  """
+    \{"id":"{id}","customer":"Ann Lee","pairs":[{pairs.join(",")}],
+    "offers":\{"second_pair_percent":0,"percent_off":0},"payments":[
+    \{"id":"gift-1","kind":"voucher","cents":{gift}},\{"id":"visa","kind":"card","cents":{visa}},
+    \{"id":"amex","kind":"card","cents":10000},\{"id":"gift-2","kind":"voucher","cents":1000}]}
+    """
+}
+
+test "what the chosen payment has no room for is shared evenly, after another was filled" {
+  with_empty_desk(() => {
+    (sale, shared_out) = each(
+      (four_payment_sale("7", [15_000, 10_000, 6_000]), "gift-1 25.00, visa 25.00, gift-2 10.00"),
+      (
+        four_payment_sale("7", [13_000, 10_000, 6_000], gift: 6_000, visa: 12_000),
+        "gift-1 16.66, visa 33.34, gift-2 10.00",
+      ),
+    )
+    write_file("order.json", sale)
+    for command in ["add order.json", "settle 7 B --to amex"] {
+      expect run_command(command).exit_code == 0
+    }
+
+    expect quoted_shares("C --to gift-2", "7") == shared_out
+    expect run_command("settle 7 C --to gift-2").exit_code == 0
+    expect refunds_made() == "amex 100.00, {shared_out}"
+    expect_statement_to_be_true("7")
+  })
+}
+
 test "a repeated scan saves its choice, and moves no refund that's still owed" {
   with_desk(() => {
     Peers.decline("gift-77")
