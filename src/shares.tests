@@ -69,3 +69,49 @@ test "whatever each payment has had, two refunds are allotted as one would be" (
   expect together.sum() == totals[1]
   for at, cents in together { expect had[at] <= cents <= paid[at] }
 }
+
+// ## A slow model, written from README.md
+
+fn usual_shares(sum: Int, paid: [Int]) -> List<Int> {
+  var shares = List<Int>()
+  for at, cents in paid {
+    shares.push(if cents == 0 { 0 } else { (sum - shares.sum()) * cents / paid[at..].sum() })
+  }
+
+  shares
+}
+
+// Tries every sum, and returns how the other payments end with each that makes the total right.
+fn even_splits(total: Int, paid: [Int], had: [Int]) -> List<List<Int>> {
+  var splits = List<List<Int>>()
+  for sum in 0..=paid.sum() {
+    usual = usual_shares(sum, paid)
+    split = List.filled_by<Int>(paid.size, at => max(usual[at], had[at]))
+    if split.sum() == total { splits.push(split) }
+  }
+
+  splits
+}
+
+data SmallPart { paid: u8, had: u8 }
+
+test "whatever each has had, the others end with their shares of one sum, or with what they had" (
+  parts: [SmallPart; 5],
+  wanted: u16,
+  choice: u8,
+) {
+  paid = parts.map(part => Cents(part.paid))
+  had = parts.map(part => Cents(min(part.had, part.paid)))
+  chosen = choice % parts.size
+  refund = had.sum() + wanted % (paid.sum() - had.sum() + 1)
+
+  var others = allot(refund, paid, had, chosen).map(cents => Int(cents))
+  var others_paid = paid.map(cents => Int(cents)), others_had = had.map(cents => Int(cents))
+  to_chosen = others.remove(chosen)
+  expect to_chosen
+    == min(others_paid.remove(chosen), others_had.remove(chosen) + refund - had.sum())
+
+  splits = even_splits(refund - to_chosen, others_paid, others_had)
+  expect not splits.is_empty()
+  for split in splits { expect others == split }
+}
