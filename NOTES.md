@@ -1,10 +1,6 @@
 # Notes
 
 ## Open questions
-- What if a refund is more than the payment chosen with `--to` can still get back? The ticket sends it
-  all there, but rule 2 forbids that. So that payment is filled, and the others get the rest: on order
-  1001, `B --to gift-77` puts 45.00 on the voucher and 5.00 on the card. Refusing instead would strand
-  a sold-out size's refund. It does mean that money can still go to a voucher that was thrown away.
 - An older build's interrupted `add` can leave a folder with just `lock`, and so does an order of that
   build's that has lost its record. Should `add` refuse it or start it? It refuses it as damaged, since
   rule 13 outranks repeating that `add`. This build's own interrupted `add` can always be repeated.
@@ -13,8 +9,9 @@
 1. A pair that I return gets me one exchange or one refund, never both, and never two, however
    often its size is corrected and whatever crashes or times out.
 2. No card or voucher gets back more cents than it paid.
-3. Returning my pairs separately refunds the same as returning them together. So it does for each card
-   and voucher, unless I choose another payment in between.
+3. Returning my pairs separately refunds the same as returning them together. Under one choice, or
+   none, each card and voucher gets the same too. An older build's uneven split stays as it was
+   allotted, so that counts from the settlement after it.
 4. I get back what I paid, less the price of what I kept, and a return never leaves me owing money.
 5. Whatever crashes or times out, a refund is neither lost nor paid twice.
 6. I get a refund in place of my exchange only if the warehouse has said that the size is gone,
@@ -45,8 +42,8 @@ of orders to be shared, and never rolled back.
   another replaces it, and there's no way back to spreading. A quote or a refused command saves none.
 - A refund follows the choice that stands when it's allotted, even if its pair was scanned earlier or
   at another desk. Once it's allotted it stays where it is, and counts toward rule 2 while it's owed.
-- What the chosen payment has no room for is spread over the others, by what each of them paid, as
-  nearly as their earlier refunds allow. The choice still stands, and the command says nothing extra.
+- A refund that the chosen payment has no room for fills it, and the others share the rest, even a
+  voucher that was thrown away. The choice still stands, and the command says nothing extra.
 - A payment that the order doesn't have is refused with exit code 1, after a refused scan and ahead of
   a wrong agreed amount. One that isn't spelled like an id is a wrong argument, as a tag would be.
 - A refund to a closed card or an expired voucher stays owed to it, and is tried again. It's never

@@ -101,8 +101,8 @@ refunded. The pair is listed under "Not settled yet" until it's scanned for anot
 refund. Only that answer lets a pair be scanned for something else. A build from before this answer
 existed calls such an order damaged, and leaves it alone, until the pair is settled.
 
-**Update every desk before using `--to`.** An older build calls an order with a choice damaged, and
-leaves it alone.
+**Update every desk before using `--to`.** An older build may call an order with a choice damaged, and
+then leaves it alone. That includes one that knows `--to`, but would have split a refund differently.
 
 ## Orders
 
@@ -119,8 +119,12 @@ The offers are optional, and each applies to what the one before leaves to pay:
 A customer's refunds add up to what they paid, less the price of what they keep under those offers.
 The first payment gets its proportion of that, rounded down, and the others share the rest likewise.
 Once a payment is chosen, it gets each refund until it has had all that it paid. The others then share
-the rest in the same way, as nearly as they can while each keeps what it has had. So on a new order
-1001, `settle 1001 B --to gift-77` puts 45.00 on the voucher and 5.00 on the card.
+the rest. Each ends with its usual share of some sum spread over them, or with what it has already had
+if that's more, and the sum is one that makes the total right. So on a new order 1001,
+`settle 1001 B --to gift-77` puts 45.00 on the voucher and 5.00 on the card.
+
+An older build could split that rest unevenly, after a change of choice. What it allotted stays, and
+later refunds go first to the payments that are behind.
 
 ## The servers
 
@@ -151,12 +155,15 @@ These are proved of that record, for any prices, offers, payments, choices and r
 - No card or voucher is allotted more than it paid.
 - The same pairs refund the same total, together or separately, whatever payments are chosen.
 - Each card and voucher is allotted the same too, if those pairs are all settled under the same choice,
-  or none, and after the same earlier settlements.
+  or none, and after the same earlier settlements. An older build's uneven split has to be one of those
+  earlier ones.
 - The refunds add up to what was paid, less the price of what's kept. Keeping fewer pairs never costs
   more, so a return never leaves the customer owing money.
 - Until a payment is chosen, each has been allotted exactly its share of all the refunds so far.
 - A refund goes to the chosen payment, until that has been allotted all that it paid. No choice changes
   an earlier settlement.
+- In each new settlement, the other payments end with their shares of one sum, or with what they've had
+  if that's more. There's always a sum that makes the total right, and every such sum gives the same.
 - Any of the order's payments can be chosen, and nothing else can.
 - `settle` saves the choice that it's given, or else keeps the earlier one. If a scan or the choice is
   refused, nothing is saved.
@@ -217,8 +224,8 @@ above it. What it says and does without the folder of orders is only tested.
   they say that a command goes ahead whenever each of its scans would be accepted.
 - Prices and shares in them are formulas, in src/pricing.stet and src/shares.stet. That those match
   "Orders" above is only tested.
-- What the chosen payment has no room for is proved to go to the others, but not in proportion to what
-  they paid. After a change of choice, it sometimes isn't in proportion (bug 2 in REVIEWS.md).
+- An older build's uneven split is proved to add up, to fill the chosen payment first and to overpay
+  none. That src/old_shares.stet accepts just what that build saved is only tested.
 
 ### Only tested
 
@@ -231,12 +238,13 @@ above it. What it says and does without the folder of orders is only tested.
 So it's tests that show that no refund is lost or paid twice when something fails. They use simulated
 crashes, power cuts, lost replies and rival desks, with two orders that share their tags and payments.
 A separate model checks the prices and every line of a statement or a quote, for orders paid by one card
-and one voucher. Another follows a pair through mistyped sizes and lost answers, and a real run has
-10,000 pairs.
+and one voucher. Another follows a pair through mistyped sizes and lost answers, a third shares what a
+chosen payment has no room for among four others, and a real run has 10,000 pairs.
 
 ### Checked at run time
 
 Whenever a saved order is read, its payments are checked against its price, each settlement's refunds
-against its returns and the choice that it followed, and each confirmation against the refunds. Its
-pairs have to be dearest first, and a choice has to name one of its payments.
+against its returns and the choice that it followed, and each confirmation against the refunds. Under a
+choice, a settlement may be split as this build or an older one would have. The pairs have to be
+dearest first, and a choice has to name one of the order's payments.
 An edit that keeps all of those true, such as putting back an old copy, isn't noticed.

@@ -5,6 +5,7 @@ part proofs/accounts
 import ./histories { Answer, History, Wish }
 import ./keys
 import ./money { Cents }
+import ./old_shares
 import ./orders { Id, Order, Payment, ShoeSize }
 import ./pricing
 import ./scans { Scan, Tag }
@@ -27,7 +28,8 @@ pub type Account {
   claim @histories.size == @order.prices.size
   claim every settlement in @settlements { settlement.refunds.size == @order.paid.size }
 
-  // A settlement's amounts follow from its returns, its choice and the settlements before it.
+  // A settlement's amounts follow from its returns, its choice and the settlements before it,
+  // unless an older build split them.
   claim every history in @histories { history.is_within(@settlements.size) }
   claim is_allotted_in_turn(@order, @histories, @settlements, @settlements.size)
 
@@ -93,7 +95,7 @@ pub spec fn allotment(
   )
 }
 
-// Each of the first `count` settlements has just those amounts.
+// Each of the first `count` settlements has just those amounts, or an older build's.
 spec fn is_allotted_in_turn(
   order: Order,
   pairs: [History],
@@ -103,16 +105,29 @@ spec fn is_allotted_in_turn(
   require count <= settlements.size
 
   every at in 0..count {
-    every payment in 0..order.paid.size {
-      refunded_to(settlements[..at + 1], payment) == allotment(
-        order,
-        settlements[..at],
-        settlements[at].chosen,
-        due_after(order, pairs, at + 1),
-        payment,
-      )
-    }
+    is_even_split(order, settlements, at, due_after(order, pairs, at + 1))
+      or is_old_split(order, settlements, at, due_after(order, pairs, at + 1))
   }
+}
+
+spec fn is_even_split(order: Order, settlements: [Settlement], at: Size, total: Int) -> Bool {
+  require at < settlements.size
+
+  every payment in 0..order.paid.size {
+    refunded_to(settlements[..at + 1], payment)
+      == allotment(order, settlements[..at], settlements[at].chosen, total, payment)
+  }
+}
+
+// An older build differs only in how the others shared what the chosen payment had no room for.
+spec fn is_old_split(order: Order, settlements: [Settlement], at: Size, total: Int) -> Bool {
+  require at < settlements.size
+
+  order.find_payment(settlements[at].chosen) is some(first)
+    and refunded_to(settlements[..at + 1], first)
+      == allotment(order, settlements[..at], settlements[at].chosen, total, first)
+    and refunded_to_each(order, settlements[..at + 1]).sum() == total
+    and every payment, paid in order.paid { refunded_to(settlements[..at + 1], payment) <= paid }
 }
 
 // All that the customer should have back: what they paid, less the price of what they keep.
@@ -195,9 +210,13 @@ pub fn Account.restore(
 
     prove refunded_to_each(order, settlements[..at]) == before
     total = refund_due(order, pairs, at + 1)
-    after = shares.allot(total, order.paid, before, order.find_payment(settlement.chosen))
-    for payment, cents in settlement.refunds {
-      if cents != after[payment] - before[payment] { return none }
+    first = order.find_payment(settlement.chosen)
+    var after = shares.allot(total, order.paid, before, first)
+    if not settlement.leads(before, after) {
+      proof settlements_fit(order, pairs, settlements, at)
+      after = old_shares.allot(total, order.paid, before, try first)
+      if not settlement.leads(before, after) { return none }
+      prove refunded_to_each(order, settlements[..at + 1]) == after
     }
 
     before = after
@@ -209,6 +228,17 @@ pub fn Account.restore(
   if not confirmations.all((key, _) => payout_keys.has(key)) { return none }
 
   Account { ..account, confirmations }
+}
+
+// Says whether its refunds take each payment from one amount to the other.
+fn Settlement.leads(self, from: [Cents], to: [Cents]) -> Bool {
+  require from.size == @refunds.size, to.size == @refunds.size
+
+  for payment, cents in @refunds {
+    if cents != to[payment] - from[payment] { return false }
+  }
+
+  true
 }
 
 fn is_allowed_choice(order: Order, chosen: Id?) -> Bool {
@@ -383,6 +413,12 @@ pub fn Account.settle(edit self, answers: [Answer?]) {
 
   // The refund follows the choice that stands.
   claim @has_kept_to(@chosen, old @settlements)
+  claim every count in 0..=(old @settlements).size {
+    if (old self).has_kept_to(@chosen, (old @settlements)[..count]) {
+      @has_kept_to(@chosen, (old @settlements)[..count])
+    }
+  }
+
   claim every payment in 0..@order.paid.size {
     refunded_to(@settlements, payment)
       == allotment(@order, old @settlements, @chosen, due(@order, @histories), payment)
@@ -719,10 +755,13 @@ pub spec fn has_same_returns(one: Account, other: Account) -> Bool {
   }
 }
 
-// The account began with these settlements, and has made all its others under this choice.
+// The account began with these settlements, and has made all its others under this choice, with no
+// older build's uneven split among them.
 pub spec fn Account.has_kept_to(self, chosen: Id?, earlier: [Settlement]) -> Bool {
-  earlier.is_prefix_of(@settlements)
-    and every at in earlier.size..@settlements.size { @settlements[at].chosen == chosen }
+  earlier.is_prefix_of(@settlements) and every at in earlier.size..@settlements.size {
+    @settlements[at].chosen == chosen
+      and is_even_split(@order, @settlements, at, due_after(@order, @histories, at + 1))
+  }
 }
 
 // However two customers with the same order split up their returns, each card and voucher gets the

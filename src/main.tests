@@ -1126,8 +1126,8 @@ test "a chosen payment gets no more than it paid, even while that's owed, and no
   })
 }
 
-// An order with no offers and four payments, of which amex paid 100.00 and gift-2 paid 10.00.
-fn four_payment_sale(id: Str, prices: [Int], gift: Int = 10_000, visa: Int = 10_000) -> Text {
+// Order 7, with no offers and four payments, of which amex paid 100.00 and gift-2 paid 10.00.
+fn four_payment_sale(prices: [Int], gift: Int = 10_000, visa: Int = 10_000) -> Text {
   shoes: [(Str, Str, Str)] = [
     ("A", "BOOT", "Winter Boot"),
     ("B", "TRAIL", "Trail Runner"),
@@ -1143,7 +1143,7 @@ fn four_payment_sale(id: Str, prices: [Int], gift: Int = 10_000, visa: Int = 10_
   }
 
   """
-    \{"id":"{id}","customer":"Ann Lee","pairs":[{pairs.join(",")}],
+    \{"id":"7","customer":"Ann Lee","pairs":[{pairs.join(",")}],
     "offers":\{"second_pair_percent":0,"percent_off":0},"payments":[
     \{"id":"gift-1","kind":"voucher","cents":{gift}},\{"id":"visa","kind":"card","cents":{visa}},
     \{"id":"amex","kind":"card","cents":10000},\{"id":"gift-2","kind":"voucher","cents":1000}]}
@@ -1153,9 +1153,9 @@ fn four_payment_sale(id: Str, prices: [Int], gift: Int = 10_000, visa: Int = 10_
 test "what the chosen payment has no room for is shared evenly, after another was filled" {
   with_empty_desk(() => {
     (sale, shared_out) = each(
-      (four_payment_sale("7", [15_000, 10_000, 6_000]), "gift-1 25.00, visa 25.00, gift-2 10.00"),
+      (four_payment_sale([15_000, 10_000, 6_000]), "gift-1 25.00, visa 25.00, gift-2 10.00"),
       (
-        four_payment_sale("7", [13_000, 10_000, 6_000], gift: 6_000, visa: 12_000),
+        four_payment_sale([13_000, 10_000, 6_000], gift: 6_000, visa: 12_000),
         "gift-1 16.66, visa 33.34, gift-2 10.00",
       ),
     )
@@ -1168,6 +1168,50 @@ test "what the chosen payment has no room for is shared evenly, after another wa
     expect run_command("settle 7 C --to gift-2").exit_code == 0
     expect refunds_made() == "amex 100.00, {shared_out}"
     expect_statement_to_be_true("7")
+  })
+}
+
+test "an older build's uneven split stands, and later refunds even it out" {
+  with_empty_desk(() => {
+    sale = four_payment_sale([11_000, 10_000, 6_000, 4_000])
+    write_file(
+      "data/7/account.json",
+      "\{\"sale\":{sale},"
+        + `"histories":[{"exchanges":[],"state":"kept"},`
+        + `{"exchanges":[],"state":{"refunded":{"wish":"refund","settlement":0}}},`
+        + `{"exchanges":[],"state":{"refunded":{"wish":"refund","settlement":1}}},`
+        + `{"exchanges":[],"state":"kept"}],"settlements":[{"refunds":[0,0,10000,0],"chosen":"amex"},`
+        + `{"refunds":[5000,0,0,1000],"chosen":"gift-2"}],`
+        + `"confirmations":{"7:1:amex":"re_1","7:2:gift-1":"re_2","7:2:gift-2":"re_3"},"chosen":"gift-2"}`,
+    )
+    uneven = """
+      Settlement 2
+        C Beach Sandal, size 42    60.00  returned
+        Refund                     60.00
+          to voucher gift-1        50.00  sent, reference re_2
+          to voucher gift-2        10.00  sent, reference re_3
+
+      """
+    expect run_command("show 7").stdout.contains(uneven)
+    expect quoted_shares("D", "7") == "visa 40.00"
+    expect quoted_shares("A", "7") == "gift-1 30.00, visa 80.00"
+
+    for scan in ["D", "A"] { expect run_command("settle 7 {scan}").exit_code == 0 }
+    expect refunds_made() == "visa 40.00, gift-1 50.00, visa 60.00"
+    expect run_command("show 7").stdout.contains(uneven)
+  })
+}
+
+test "a split that no build would have made is still damage" {
+  with_empty_desk(() => {
+    write_file("order.json", four_payment_sale([15_000, 10_000, 6_000]))
+    for command in ["add order.json", "settle 7 B --to amex", "settle 7 C --to gift-2"] {
+      expect run_command(command).exit_code == 0
+    }
+
+    replace_in_file("data/7/account.json", "[2500,2500,", "[3000,2000,")
+    expect run_command("show 7")
+      == failure(2, "the file of order 7 is damaged: its refunds don't match its returns")
   })
 }
 

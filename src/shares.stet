@@ -28,34 +28,70 @@ pub fn allot(refund: Cents, paid: [Cents], had: [Cents], chosen: Size?) -> List<
   shares
 }
 
+// Each payment gets its share of one sum, or keeps what it has had if that's more, as one that was
+// once chosen may have. This looks for a sum that makes the total right.
 fn spread(refund: Cents, paid: [Cents], had: [Cents]) -> List<Cents> {
   require had.size == paid.size, had.sum() <= refund <= paid.sum()
   claim result.size == paid.size
   claim every at in 0..paid.size { result[at] == share_after(refund, paid, had, at) }
+  claim terminates
 
-  var shares = List<Cents>(), refund_left = refund
-  var paid_left: Int = paid.sum(), had_later: Int = had.sum()
-  for at, cents in paid {
-    invariant shares.size == at and paid_left == paid[at..].sum() and had_later == had[at..].sum()
-    invariant had_later <= refund_left
-    invariant every done in 0..at { shares[done] == share_after(refund, paid, had, done) }
-    invariant every later in at..paid.size {
-      share_after(refund, paid, had, later)
-        == share_after(refund_left, paid[at..], had[at..], later - at)
+  // Usually there's nothing new to share, or else no payment is ahead of its share.
+  var sum: Cents = if refund == had.sum() { 0 } else { refund }
+  var low: Cents = 0, high = refund
+  proof total_is_bounded(refund, paid, had)
+  loop {
+    invariant low <= sum <= high <= refund
+    invariant total_with(low, paid, had) <= refund <= total_with(high, paid, had)
+    decreases high - low
+
+    shares = spread_sum(sum, paid, had)
+    total: Int = shares.sum()
+    if total == refund {
+      prove every at in 0..paid.size { shares[at] == share_after(refund, paid, had, at) } by {
+        any_right_sum_will_do(sum, refund, paid, had, at)
+      }
+
+      return shares
     }
 
-    // A payment that was once chosen may have had more than its proportion, and it keeps that.
-    had_later -= had[at]
-    part = proportion(refund_left, cents, paid_left).clamp(had[at], refund_left - had_later)
-    shares.push(part)
-    refund_left -= part
+    if total < refund {
+      proof total_grows(sum, sum + 1, paid, had)
+      low = sum + 1
+    } else {
+      proof total_grows(sum - 1, sum, paid, had)
+      high = sum - 1
+    }
+
+    sum = (low + high) / 2
+  }
+}
+
+fn spread_sum(sum: Cents, paid: [Cents], had: [Cents]) -> List<Cents> {
+  require had.size == paid.size, sum <= paid.sum()
+  claim result.size == paid.size and result.sum() == total_with(sum, paid, had)
+  claim every at in 0..paid.size { result[at] == max(had[at], share(sum, paid, at)) }
+
+  var shares = List<Cents>(), sum_left = sum, paid_left: Int = paid.sum()
+  for at, cents in paid {
+    invariant shares.size == at and paid_left == paid[at..].sum()
+    invariant shares.sum() + total_with(sum_left, paid[at..], had[at..])
+      == total_with(sum, paid, had)
+    invariant every done in 0..at { shares[done] == max(had[done], share(sum, paid, done)) }
+    invariant every later in at..paid.size {
+      share(sum, paid, later) == share(sum_left, paid[at..], later - at)
+    }
+
+    part = proportion(sum_left, cents, paid_left)
+    shares.push(max(had[at], part))
+    sum_left -= part
     paid_left -= cents
   }
 
   shares
 }
 
-fn proportion(refund: Cents, paid: Cents, total: Int) -> Cents {
+pub fn proportion(refund: Cents, paid: Cents, total: Int) -> Cents {
   require refund <= total, paid <= total
   claim result == exact_proportion(refund, paid, total)
 
@@ -73,17 +109,21 @@ pub spec fn share(refund: Int, paid: [Cents], at: Int) -> Int {
   if at <= 0 { first } else { share(refund - first, paid[1..], at - 1) }
 }
 
-// The same, as nearly as it can be without taking back what any payment has had.
-spec fn share_after(refund: Int, paid: [Cents], had: [Int], at: Int) -> Int {
+// What the payments come to, if each has its share of `sum`, or what it has had if that's more.
+spec fn total_with(sum: Int, paid: [Cents], had: [Int]) -> Int {
   if paid.size == 0 or had.size == 0 { return 0 }
-  first = first_share(refund, paid, had)
-  if at <= 0 { first } else { share_after(refund - first, paid[1..], had[1..], at - 1) }
+  first = exact_proportion(sum, paid[0], paid.sum())
+  max(had[0], first) + total_with(sum - first, paid[1..], had[1..])
 }
 
-spec fn first_share(refund: Int, paid: [Cents], had: [Int]) -> Int {
-  require paid.size > 0, had.size > 0
+// The largest sum, up to `most`, with which they come to no more than the refund.
+spec fn right_sum(most: Int, refund: Int, paid: [Cents], had: [Int]) -> Int {
+  if most <= 0 or total_with(most, paid, had) <= refund { return most }
+  right_sum(most - 1, refund, paid, had)
+}
 
-  max(had[0], min(exact_proportion(refund, paid[0], paid.sum()), refund - had[1..].sum()))
+spec fn share_after(refund: Int, paid: [Cents], had: [Int], at: Int) -> Int {
+  max(had.get(at) else 0, share(right_sum(refund, refund, paid, had), paid, at))
 }
 
 // The chosen payment is filled first. The others share the rest as if it had paid nothing.

@@ -34,11 +34,13 @@ proof fn settlements_fit(order: Order, pairs: [History], settlements: [Settlemen
     chosen = order.find_payment(settlements[count - 1].chosen)
     settlements_fit(order, pairs, settlements, count - 1)
     due_grows(order, pairs, count - 1, count)
-    shares.allotments_add_up(total, order.paid, had, chosen, got)
-    prove every payment in 0..order.paid.size {
-      refunded_to(settlements[..count], payment) <= order.paid[payment]
-    } by {
-      shares.allotments_fit(total, order.paid, had, chosen, payment)
+    if is_even_split(order, settlements, count - 1, total) {
+      shares.allotments_add_up(total, order.paid, had, chosen, got)
+      prove every payment in 0..order.paid.size {
+        refunded_to(settlements[..count], payment) <= order.paid[payment]
+      } by {
+        shares.allotments_fit(total, order.paid, had, chosen, payment)
+      }
     }
   }
 }

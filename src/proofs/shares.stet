@@ -10,11 +10,71 @@ proof fn proportion_grows(less: Int, more: Int, paid: Int, total: Int) {
     <= total - paid
 }
 
-proof fn totals_fit(paid: [Cents], had: [Int]) {
-  require had.size == paid.size, every at in 0..paid.size { 0 <= had[at] <= paid[at] }
-  claim 0 <= had.sum() <= paid.sum()
+// A cent more in the sum adds a cent to the total, or nothing. So no total is skipped.
+proof fn total_grows(less: Int, more: Int, paid: [Cents], had: [Int]) {
+  require 0 <= less <= more <= paid.sum(), had.size == paid.size
+  claim 0 <= total_with(more, paid, had) - total_with(less, paid, had) <= more - less
+  claim every at in 0..paid.size {
+    0
+      <= max(had[at], share(more, paid, at)) - max(had[at], share(less, paid, at))
+      <= total_with(more, paid, had) - total_with(less, paid, had)
+  }
 
-  if paid.size > 0 { totals_fit(paid[1..], had[1..]) }
+  if paid.size > 0 {
+    proportion_grows(less, more, paid[0], paid.sum())
+    total_grows(
+      less - exact_proportion(less, paid[0], paid.sum()),
+      more - exact_proportion(more, paid[0], paid.sum()),
+      paid[1..],
+      had[1..],
+    )
+  }
+}
+
+proof fn total_is_bounded(sum: Int, paid: [Cents], had: [Int]) {
+  require 0 <= sum <= paid.sum(), had.size == paid.size, every cents in had { cents >= 0 }
+  claim total_with(0, paid, had) == had.sum() and total_with(sum, paid, had) >= sum
+  claim every at in 0..paid.size { share(0, paid, at) == 0 }
+
+  if paid.size > 0 {
+    proportion_grows(sum, sum, paid[0], paid.sum())
+    total_is_bounded(sum - exact_proportion(sum, paid[0], paid.sum()), paid[1..], had[1..])
+  }
+}
+
+proof fn total_is_a_sum(sum: Int, paid: [Cents], had: [Int], got: [Int]) {
+  require had.size == paid.size, got.size == paid.size
+  require every at in 0..paid.size { got[at] == max(had[at], share(sum, paid, at)) }
+  claim got.sum() == total_with(sum, paid, had)
+
+  if paid.size > 0 {
+    total_is_a_sum(sum - exact_proportion(sum, paid[0], paid.sum()), paid[1..], had[1..], got[1..])
+  }
+}
+
+proof fn a_sum_is_right(most: Int, refund: Int, paid: [Cents], had: [Int]) {
+  require 0 <= most <= paid.sum(), had.size == paid.size
+  require total_with(0, paid, had) <= refund <= total_with(most, paid, had)
+  claim 0 <= right_sum(most, refund, paid, had) <= most
+  claim total_with(right_sum(most, refund, paid, had), paid, had) == refund
+
+  if total_with(most, paid, had) > refund {
+    total_grows(most - 1, most, paid, had)
+    a_sum_is_right(most - 1, refund, paid, had)
+  }
+}
+
+proof fn any_right_sum_will_do(sum: Int, refund: Int, paid: [Cents], had: [Int], at: Int) {
+  require 0 <= sum <= paid.sum(), had.size == paid.size, every cents in had { cents >= 0 }
+  require total_with(sum, paid, had) == refund, refund <= paid.sum(), 0 <= at < paid.size
+  claim share_after(refund, paid, had, at) == max(had[at], share(sum, paid, at))
+
+  total_is_bounded(sum, paid, had)
+  total_is_bounded(refund, paid, had)
+  total_grows(0, sum, paid, had)
+  a_sum_is_right(refund, refund, paid, had)
+  found = right_sum(refund, refund, paid, had)
+  total_grows(min(sum, found), max(sum, found), paid, had)
 }
 
 proof fn shares_after_fit(refund: Int, paid: [Cents], had: [Int], at: Int) {
@@ -22,9 +82,11 @@ proof fn shares_after_fit(refund: Int, paid: [Cents], had: [Int], at: Int) {
   claim had[at] <= share_after(refund, paid, had, at) <= paid[at]
   claim if refund == had.sum() { share_after(refund, paid, had, at) == had[at] }
 
-  if at > 0 {
-    shares_after_fit(refund - first_share(refund, paid, had), paid[1..], had[1..], at - 1)
-  }
+  total_is_bounded(refund, paid, had)
+  a_sum_is_right(refund, refund, paid, had)
+  sum = right_sum(refund, refund, paid, had)
+  shares_grow_within_paid(sum, sum, paid, at)
+  total_grows(0, sum, paid, had)
 }
 
 proof fn shares_after_add_up(refund: Int, paid: [Cents], had: [Int], got: [Int]) {
@@ -32,9 +94,9 @@ proof fn shares_after_add_up(refund: Int, paid: [Cents], had: [Int], got: [Int])
   require every at in 0..paid.size { got[at] == share_after(refund, paid, had, at) }
   claim got.sum() == refund
 
-  if paid.size > 0 {
-    shares_after_add_up(refund - first_share(refund, paid, had), paid[1..], had[1..], got[1..])
-  }
+  total_is_bounded(refund, paid, had)
+  a_sum_is_right(refund, refund, paid, had)
+  total_is_a_sum(right_sum(refund, refund, paid, had), paid, had, got)
 }
 
 proof fn two_spreads_are_as_one(
@@ -52,31 +114,28 @@ proof fn two_spreads_are_as_one(
   require every other in 0..paid.size { got[other] == share_after(less, paid, had, other) }
   claim share_after(more, paid, got, at) == share_after(more, paid, had, at)
 
-  totals_fit(paid, had)
-  shares_after_add_up(less, paid, had, got)
-  proportion_grows(less, more, paid[0], paid.sum())
+  total_is_bounded(less, paid, had)
+  total_is_bounded(more, paid, had)
+  a_sum_is_right(less, less, paid, had)
+  a_sum_is_right(more, more, paid, had)
+  first = right_sum(less, less, paid, had)
+  second = right_sum(more, more, paid, had)
+  sum = max(first, second)
+  total_grows(second, sum, paid, had)
 
-  // The larger refund would give the first payment and the rest at least what they've got anyway.
-  prove first_share(more, paid, got) == first_share(more, paid, had)
-  if at > 0 {
-    two_spreads_are_as_one(
-      less - first_share(less, paid, had),
-      more - first_share(more, paid, had),
-      paid[1..],
-      had[1..],
-      got[1..],
-      at - 1,
-    )
-  }
+  // The larger sum would give each payment at least what it has got anyway.
+  total_grows(first, sum, paid, had)
+  ends = range_list(0, paid.size).map(other => max(had[other], share(sum, paid, other)))
+  total_is_a_sum(sum, paid, had, ends)
+  total_is_a_sum(sum, paid, got, ends)
+  any_right_sum_will_do(sum, more, paid, had, at)
+  any_right_sum_will_do(sum, more, paid, got, at)
 }
 
 proof fn none_is_ahead(refund: Int, paid: [Cents], had: [Int]) {
   require 0 <= refund <= paid.sum(), had.size == paid.size
   require every at in 0..paid.size { had[at] <= share(refund, paid, at) }
-  claim had.sum() <= refund
-  claim every at in 0..paid.size {
-    share_after(refund, paid, had, at) == share(refund, paid, at)
-  }
+  claim total_with(refund, paid, had) == refund
 
   if paid.size > 0 {
     first = exact_proportion(refund, paid[0], paid.sum())
