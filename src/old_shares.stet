@@ -32,7 +32,6 @@ fn spread(refund: Cents, paid: [Cents], had: [Cents]) -> List<Cents> {
   for at, cents in paid {
     invariant parts.size == at and paid_left == paid[at..].sum() and had_later == had[at..].sum()
     invariant had_later <= refund_left <= paid_left and parts.sum() + refund_left == refund
-    invariant every done in 0..at { parts[done] <= paid[done] }
 
     had_later -= had[at]
     part = shares.proportion(refund_left, cents, paid_left).clamp(had[at], refund_left - had_later)

@@ -37,7 +37,6 @@ proof fn total_is_bounded(sum: Int, paid: [Cents], had: [Int]) {
   claim every at in 0..paid.size { share(0, paid, at) == 0 }
 
   if paid.size > 0 {
-    proportion_grows(sum, sum, paid[0], paid.sum())
     total_is_bounded(sum - exact_proportion(sum, paid[0], paid.sum()), paid[1..], had[1..])
   }
 }
@@ -128,7 +127,6 @@ proof fn two_spreads_are_as_one(
   ends = range_list(0, paid.size).map(other => max(had[other], share(sum, paid, other)))
   total_is_a_sum(sum, paid, had, ends)
   total_is_a_sum(sum, paid, got, ends)
-  any_right_sum_will_do(sum, more, paid, had, at)
   any_right_sum_will_do(sum, more, paid, got, at)
 }
 
