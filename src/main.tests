@@ -1775,6 +1775,7 @@ test "nor does an order that an older build saved, with or without its lock" {
 }
 
 test "whenever a file is lost while a desk is at work, the order doesn't start afresh" {
+  run_as_written()  // The tests above run the same commands with damaged inputs.
   with_desk(() => {
     lost = each(files_of_the_order())
     operation = each(1..=60)
