@@ -2,60 +2,21 @@
 import sim
 import tasks
 import server/scenarios {
-  Behavior, CommandResult, Peers, check_all_or_nothing, check_concurrent, main_host, peer_address,
-  remove_file, set_peer, set_peer_behavior, read_file, run_command, start_command, write_file,
+  Behavior, CommandResult, Peers, check_all_or_nothing, check_concurrent, main_host, read_file,
+  remove_file, run_command, set_peer, set_peer_behavior, start_command, write_file,
 }
 import ./fakes
-import ./samples
 import ./money
+import ./samples
+import ./scenes/checks {
+  disk_contents, expect_one_outcome, expect_statement_to_be_true, failure, not_as_agreed,
+}
+import ./scenes/setup {
+  account_file, leave_pairs, replace_in_file, with_desk, with_empty_desk, with_two_orders,
+}
 
 with scenarios
 with Peers = fakes.Servers {}
-
-const account_file = "data/1001/account.json"
-
-fn with_empty_desk(story: fn()) {
-  variables: [Str] = [
-    "PAYMENTS_URL={peer_address("payments")}",
-    "PAYMENTS_TOKEN=payments-token",
-    "WAREHOUSE_URL={peer_address("warehouse")}",
-    "WAREHOUSE_TOKEN=warehouse-token",
-  ]
-  scenarios.run(
-    main,
-    autostart: false,
-    settings: variables,
-    files: [("order.json", samples.order_json)],
-    story,
-  )
-}
-
-// Runs a story at a desk that has the sample order on file.
-fn with_desk(story: fn()) {
-  with_empty_desk(() => {
-    expect run_command("add order.json") == CommandResult { stdout: "Order 1001 is on file.\n" }
-    story()
-  })
-}
-
-// Runs a story at a desk that has both sample orders on file.
-fn with_two_orders(story: fn()) {
-  with_desk(() => {
-    write_file("other_order.json", samples.other_order_json)
-    expect run_command("add other_order.json").exit_code == 0
-    story()
-  })
-}
-
-fn failure(exit_code: u8, message: Str) -> CommandResult {
-  CommandResult { exit_code, stderr: "returns: {message}\n" }
-}
-
-fn replace_in_file(path: Str, piece: Str, replacement: Str) {
-  contents = read_file(path) else panic("the file is there")
-  expect contents.contains(piece)
-  write_file(path, contents.replace(piece, replacement))
-}
 
 // ## The folder of orders
 
@@ -69,10 +30,6 @@ test "an order that has had returns can't be started afresh in a mistyped folder
 
     expect Peers.refunded() == [13_500, 4_500] and read_file("dta/1001/account.json") is none
   })
-}
-
-fn disk_contents() -> (Map<Text, List<u8>>, Map<Text, Bool>) {
-  main_host().edit_disk(disk => (copy disk.files, copy disk.folders))
 }
 
 test "without its folder, no command makes anything or calls a server" {
@@ -589,18 +546,6 @@ test "of two desks that put a size right at once, one is refused" {
   })
 }
 
-// Checks that pair A got what this scan asked for, and nothing else.
-fn expect_one_outcome(scan: Str) {
-  if scan.cut('=').1 is some(size) {
-    expect Peers.reserved == [fakes.Reserved { order: "1001", tag: "A.1", size }]
-    expect Peers.refunded() == [0, 0]
-  } else {
-    expect Peers.reserved.is_empty() and Peers.refunded() == [5_250, 1_750]
-  }
-
-  expect_statement_to_be_true()
-}
-
 table Wanted | scan: Str {
   refund     | "A"
   in_stock   | "A=43"
@@ -789,13 +734,6 @@ test "a quote counts earlier returns to the cent, and leaves out what's still ow
   })
 }
 
-// Saves the sample order with its pairs in these states, as a run that died might have left it.
-fn leave_pairs(states: [Str]) {
-  untouched = states.map(_ => `{"exchanges":[],"state":"kept"}`)
-  changed = states.map(state => `{"exchanges":[],"state":` + state + "}")
-  replace_in_file(account_file, untouched.join(","), changed.join(","))
-}
-
 const mistyped: Str = `{"turned_down":{"size":"4e","corrections":0}}`
 
 test "a quote has a pair that's waiting for the warehouse, but not one that was turned down" {
@@ -932,10 +870,6 @@ test "a quote is refused as a return would be, for its arguments or its order" {
 }
 
 // ## Agreed amounts
-
-fn not_as_agreed(refund: Str, agreed: Str) -> CommandResult {
-  failure(1, "nothing was taken back: the refund would be {refund}, not {agreed}")
-}
 
 test "a return for the agreed amount goes ahead, and can be repeated with any amount" {
   with_desk(() => {
@@ -1508,24 +1442,6 @@ test "resume doesn't take a missing folder for an empty one" {
 }
 
 // ## Crashes, lost replies and other desks
-
-// Checks that the order is finished, and that its statement tells what the servers really did.
-fn expect_statement_to_be_true(order: Str = "1001") {
-  shown = run_command("show {order}").stdout
-  expect not shown.contains("not confirmed") and not shown.contains("Not settled")
-  expect shown.count("reservation R-") == Peers.reserved.count(made => made.order == order)
-  for at, made in Peers.reserved {
-    if made.order != order { continue }
-    expect shown.contains("for size {made.size}: tag {made.tag}, reservation R-{at + 1}\n")
-  }
-
-  expect shown.count("sent, reference") == Peers.refunds.count(made => made.order == order)
-  for at, made in Peers.refunds {
-    if made.order != order { continue }
-    ending = " {money.format(made.cents)}  sent, reference re_{at + 1}"
-    expect shown.lines().any(line => line.contains(" {made.payment} ") and line.ends_with(ending))
-  }
-}
 
 test "whatever fails, running the command again settles each pair once" {
   with_desk(() => {

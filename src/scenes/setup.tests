@@ -1,0 +1,58 @@
+// Sets the scene for this folder's tests. They run the real main on a simulated machine, against
+// the fake servers in src/fakes.tests.
+import server/scenarios { CommandResult, Peers, peer_address, read_file, run_command, write_file }
+import ../fakes
+import ../main
+import ../samples
+
+with scenarios
+with Peers = fakes.Servers {}
+
+pub const account_file = "data/1001/account.json"
+
+// Runs a story at a desk that has no order on file. The sample order is in order.json.
+pub fn with_empty_desk(story: fn()) {
+  variables: [Str] = [
+    "PAYMENTS_URL={peer_address("payments")}",
+    "PAYMENTS_TOKEN=payments-token",
+    "WAREHOUSE_URL={peer_address("warehouse")}",
+    "WAREHOUSE_TOKEN=warehouse-token",
+  ]
+  scenarios.run(
+    main.main,
+    autostart: false,
+    settings: variables,
+    files: [("order.json", samples.order_json)],
+    story,
+  )
+}
+
+// Runs a story at a desk that has the sample order on file.
+pub fn with_desk(story: fn()) {
+  with_empty_desk(() => {
+    expect run_command("add order.json") == CommandResult { stdout: "Order 1001 is on file.\n" }
+    story()
+  })
+}
+
+// Runs a story at a desk that has both sample orders on file.
+pub fn with_two_orders(story: fn()) {
+  with_desk(() => {
+    write_file("other_order.json", samples.other_order_json)
+    expect run_command("add other_order.json").exit_code == 0
+    story()
+  })
+}
+
+pub fn replace_in_file(path: Str, piece: Str, replacement: Str) {
+  contents = read_file(path) else panic("the file is there")
+  expect contents.contains(piece)
+  write_file(path, contents.replace(piece, replacement))
+}
+
+// Saves the sample order with its pairs in these states, as a run that died might have left it.
+pub fn leave_pairs(states: [Str]) {
+  untouched = states.map(_ => `{"exchanges":[],"state":"kept"}`)
+  changed = states.map(state => `{"exchanges":[],"state":` + state + "}")
+  replace_in_file(account_file, untouched.join(","), changed.join(","))
+}
