@@ -1,5 +1,4 @@
 // These tests run the real main on a simulated machine, against the fake servers in fakes.tests.
-import sim
 import tasks
 import server/scenarios {
   Behavior, CommandResult, Peers, check_all_or_nothing, check_concurrent, main_host, read_file,
@@ -12,7 +11,8 @@ import ./scenes/checks {
   disk_contents, expect_one_outcome, expect_statement_to_be_true, failure, not_as_agreed,
 }
 import ./scenes/setup {
-  account_file, leave_pairs, replace_in_file, with_desk, with_empty_desk, with_two_orders,
+  account_file, leave_pairs, pause_at_each_file_operation, replace_in_file, with_desk,
+  with_empty_desk, with_two_orders,
 }
 
 with scenarios
@@ -847,15 +847,10 @@ test "a quote needs no servers, and changes nothing even if the order is unfinis
 
 test "wherever a desk stalls, a quote on its order doesn't wait" {
   with_desk(() => {
-    operation = each(1..=60)
-    (stalled, quoted) = sim.pause_at_file_operation(
-      operation,
-      1h,
-      () => run_command("settle 1001 C"),
-      _ => { expect start_command("quote 1001 B").wait_for_exit(1s) == 0 },
-    )
+    (stalled, _) = pause_at_each_file_operation("settle 1001 C", 1h, () => {
+      expect start_command("quote 1001 B").wait_for_exit(1s) == 0
+    })
 
-    if operation == 60 { expect quoted is none }  // So no operation was left out.
     expect stalled.exit_code == 0 and Peers.refunded() == [3_000, 1_000]
   })
 }
@@ -972,15 +967,12 @@ test "whatever fails, a return in between can't get a pair taken back for less t
 
 test "no other desk can get in between the check of the amount and the return" {
   with_desk(() => {
-    operation = each(1..=60)
-    (run, rival) = sim.pause_at_file_operation(
-      operation,
-      5s,  // The rival may wait out the pause, and a long one would time the file operation out.
-      () => run_command("settle 1001 B --agreed 50.00"),
-      _ => run_command("settle 1001 C"),
+    (run, rival) = pause_at_each_file_operation(
+      "settle 1001 B --agreed 50.00",
+      5s,
+      () => run_command("settle 1001 C"),
     )
 
-    if operation == 60 { expect rival is none }  // So no operation was left out.
     expect (rival else run_command("settle 1001 C")).exit_code == 0
     expect_loafers_as_agreed(run)
   })
@@ -1261,15 +1253,12 @@ test "whatever fails, a customer who then chooses another payment is refunded on
 
 test "no other desk's choice can get in between a choice and its refund" {
   with_desk(() => {
-    operation = each(1..=60)
-    (run, rival) = sim.pause_at_file_operation(
-      operation,
+    (run, rival) = pause_at_each_file_operation(
+      "settle 1001 B --to visa-4242",
       5s,
-      () => run_command("settle 1001 B --to visa-4242"),
-      _ => run_command("settle 1001 C --to gift-77"),
+      () => run_command("settle 1001 C --to gift-77"),
     )
 
-    if operation == 60 { expect rival is none }  // So no operation was left out.
     expect (rival else run_command("settle 1001 C --to gift-77")).exit_code == 0
     expect run.exit_code == 0
     expect refunds_made() is "visa-4242 50.00, gift-77 30.00" | "gift-77 40.00, visa-4242 40.00"
@@ -1374,22 +1363,15 @@ test "wherever a desk stalls, it holds up no other customer's refund" {
     for order in ["1001", "1002"] { expect run_command("settle {order} B").exit_code == 3 }
     Peers.recover()
 
-    operation = each(1..=60)
-    (stalled, resumed) = sim.pause_at_file_operation(
-      operation,
-      1h,
-      () => run_command("settle 1001 A=43"),
-      _ => {
-        resuming = start_command("resume")
-        _ = resuming.wait_for_exit(1m)
-        expect Peers.refunded("1002") == [1_350, 4_050, 2_700]
-        is_owed = run_command("show 1001").stdout.contains("owed")
-        expect resuming.exit_code() == if is_owed { 3 } else { 0 }
-        expect resuming.stderr().contains("order 1001 is busy") == is_owed
-      },
-    )
+    (stalled, _) = pause_at_each_file_operation("settle 1001 A=43", 1h, () => {
+      resuming = start_command("resume")
+      _ = resuming.wait_for_exit(1m)
+      expect Peers.refunded("1002") == [1_350, 4_050, 2_700]
+      is_owed = run_command("show 1001").stdout.contains("owed")
+      expect resuming.exit_code() == if is_owed { 3 } else { 0 }
+      expect resuming.stderr().contains("order 1001 is busy") == is_owed
+    })
 
-    if operation == 60 { expect resumed is none }  // So no operation was left out.
     expect stalled.exit_code == 0
     expect Peers.replacements() == "A.1" and Peers.refunded() == [3_750, 1_250]
   })
@@ -1604,22 +1586,15 @@ test "a refund isn't forgotten if the lock is cleared while another desk waits f
 
 test "whenever the lock file is deleted or replaced, an order keeps what each desk did" {
   with_desk(() => {
-    operation = each(1..=60)
     is_replaced = each(false, true)
-    (run, rival) = sim.pause_at_file_operation(
-      operation,
-      5s,
-      () => run_command("settle 1001 A=43"),
-      _ => {
-        main_host().run_function(() => {
-          if is_replaced { io.save(lock_file, "") } else { io.remove(lock_file) }
-        })
+    (run, rival) = pause_at_each_file_operation("settle 1001 A=43", 5s, () => {
+      main_host().run_function(() => {
+        if is_replaced { io.save(lock_file, "") } else { io.remove(lock_file) }
+      })
 
-        run_command("settle 1001 B")
-      },
-    )
+      run_command("settle 1001 B")
+    })
 
-    if operation == 60 { expect rival is none }  // So no operation was left out.
     expect run.exit_code == 0 and (rival else run_command("settle 1001 B")).exit_code == 0
     for scan in ["A", "B=42"] { expect run_command("settle 1001 {scan}").exit_code == 1 }
     expect Peers.replacements() == "A.1" and Peers.refunded() == [3_750, 1_250]
@@ -1694,18 +1669,11 @@ test "whenever a file is lost while a desk is at work, the order doesn't start a
   run_as_written()  // The tests above run the same commands with damaged inputs.
   with_desk(() => {
     lost = each(files_of_the_order())
-    operation = each(1..=60)
-    (_, rival) = sim.pause_at_file_operation(
-      operation,
-      5s,
-      () => run_command("settle 1001 C"),
-      _ => {
-        main_host().run_function(() => io.remove("data/1001/{lost}"))
-        run_command("add order.json")
-      },
-    )
+    _ = pause_at_each_file_operation("settle 1001 C", 5s, () => {
+      main_host().run_function(() => io.remove("data/1001/{lost}"))
+      run_command("add order.json")
+    })
 
-    if operation == 60 { expect rival is none }  // So no operation was left out.
     expect_no_fresh_start()
   })
 }

@@ -1,5 +1,6 @@
 // Sets the scene for this folder's tests. They run the real main on a simulated machine, against
 // the fake servers in src/fakes.tests.
+import sim
 import server/scenarios { CommandResult, Peers, peer_address, read_file, run_command, write_file }
 import ../fakes
 import ../main
@@ -55,4 +56,24 @@ pub fn leave_pairs(states: [Str]) {
   untouched = states.map(_ => `{"exchanges":[],"state":"kept"}`)
   changed = states.map(state => `{"exchanges":[],"state":` + state + "}")
   replace_in_file(account_file, untouched.join(","), changed.join(","))
+}
+
+const max_file_operations = 60
+
+// Runs `command`, and pauses it before one of its file operations while `meanwhile` runs. The test
+// is run once for each operation. The second result is none if the command ended before that one.
+//
+// The pause ends after `longest`. Keep that short if `meanwhile` may wait for the command, since a
+// long pause would time the file operation out.
+pub fn pause_at_each_file_operation<T>(
+  command: Str,
+  longest: Duration,
+  meanwhile: concurrent fn() -> T,
+) -> (CommandResult, T?) {
+  operation = each(1..=max_file_operations)
+  (run, other) =
+    sim.pause_at_file_operation(operation, longest, () => run_command(command), _ => meanwhile())
+
+  if operation == max_file_operations { expect other is none }  // So no operation was left out.
+  (run, other)
 }
