@@ -317,7 +317,7 @@ test "a size that's in stock is reserved, and nothing is refunded" {
       1,
       "nothing was taken back: A has already been handed back in exchange for size 43",
     )
-    expect Peers.replacements() == "A.1" and Peers.refunded() == [0, 0]
+    expect_one_outcome("A=43")
   })
 }
 
@@ -346,7 +346,7 @@ test "a size that's gone is refunded, and isn't reserved once it's back" {
 
     Peers.restock("LOAFER 45")
     expect run_command("settle 1001 B=45").stdout == run.stdout
-    expect Peers.replacements() == "" and Peers.refunded() == [3_750, 1_250]
+    expect_one_outcome("B")
   })
 }
 
@@ -520,8 +520,7 @@ test "whatever fails, a mistyped size can be put right afterward" {
     expect Peers.refunded() == [0, 0]
 
     expect run_command("settle 1001 A=43").exit_code == 0
-    expect Peers.replacements() == "A.1" and Peers.refunded() == [0, 0]
-    expect_statement_to_be_true()
+    expect_one_outcome("A=43")
   })
 }
 
@@ -1439,14 +1438,8 @@ test "whatever fails, a customer who changes their mind doesn't get both" {
     _ = simulate(() => run_command("settle 1001 A=43"))
     second = run_command("settle 1001 A")
     expect run_command("resume").exit_code == 0
-
-    if second.exit_code == 0 {
-      expect Peers.replacements() == "" and Peers.refunded() == [5_250, 1_750]
-    } else {
-      expect second.exit_code == 1 and Peers.replacements() == "A.1" and Peers.refunded() == [0, 0]
-    }
-
-    expect_statement_to_be_true()
+    expect second.exit_code is 0 | 1
+    expect_one_outcome(if second.exit_code == 0 { "A" } else { "A=43" })
   })
 }
 
@@ -1456,12 +1449,7 @@ test "whatever fails, a size that comes back into stock isn't both reserved and 
     was_sold_out = not Peers.answered.is_empty()
     Peers.restock("LOAFER 45")
     expect run_command("settle 1001 B=45").exit_code == 0
-
-    if was_sold_out {
-      expect Peers.replacements() == "" and Peers.refunded() == [3_750, 1_250]
-    } else {
-      expect Peers.replacements() == "B.1" and Peers.refunded() == [0, 0]
-    }
+    expect_one_outcome(if was_sold_out { "B" } else { "B=45" })
   })
 }
 
@@ -1493,13 +1481,7 @@ test "of two desks that take the same pair at once, one is refused" {
     scanned = each(["A=43", "A"], ["A", "A=43"])
     runs = simulate(only: [], () => tasks.map(scanned, scan => run_command("settle 1001 {scan}")))
     expect runs.map(run => run.exit_code).sorted() == [0, 1]
-
-    winner = scanned[if runs[0].exit_code == 0 { 0 } else { 1 }]
-    if winner == "A" {
-      expect Peers.replacements() == "" and Peers.refunded() == [5_250, 1_750]
-    } else {
-      expect Peers.replacements() == "A.1" and Peers.refunded() == [0, 0]
-    }
+    expect_one_outcome(scanned[if runs[0].exit_code == 0 { 0 } else { 1 }])
   })
 }
 

@@ -36,13 +36,18 @@ pub fn expect_statement_to_be_true(order: Str = "1001") {
   }
 }
 
-// Checks that pair A got what this scan asked for, and nothing else.
+// What the card and the voucher get for a pair of the sample order, if it's the only one refunded.
+const refunds_alone: Map<Text, List<Int>> =
+  Map.of_pairs([("A", [5_250, 1_750]), ("B", [3_750, 1_250])])
+
+// Checks that the servers did what this scan asked for and nothing else, as the statement says too.
 pub fn expect_one_outcome(scan: Str) {
-  if scan.cut('=').1 is some(size) {
-    expect Peers.reserved == [fakes.Reserved { order: "1001", tag: "A.1", size }]
+  (tag, wanted) = scan.cut('=')
+  if wanted is some(size) {
+    expect Peers.reserved == [fakes.Reserved { order: "1001", tag: "{tag}.1", size }]
     expect Peers.refunded() == [0, 0]
   } else {
-    expect Peers.reserved.is_empty() and Peers.refunded() == [5_250, 1_750]
+    expect Peers.reserved.is_empty() and Peers.refunded() == refunds_alone[tag]
   }
 
   expect_statement_to_be_true()
