@@ -32,7 +32,7 @@ test "an order that has had returns can't be started afresh in a mistyped folder
   })
 }
 
-test "without its folder, no command makes anything or calls a server" {
+test "without the folder of orders, no command makes anything or calls a server" {
   with_desk(() => {
     folder = each("dta", "data/2027", "shop/returns/data", "order.json")
     command = each(
@@ -50,7 +50,7 @@ test "without its folder, no command makes anything or calls a server" {
   })
 }
 
-test "the default folder isn't made either" {
+test "no command makes the default folder of orders, which an empty RETURNS_DIR also means" {
   scenarios.run(main, autostart: false, files: [("order.json", samples.order_json)], () => {
     main_host().edit_disk(disk => disk.folders.clear())  // A simulated machine comes with `data`.
     command = each("add order.json", "quote 1001 B", "settle 1001 B", "resume", "show 1001")
@@ -101,7 +101,7 @@ test "an order id, a tag or a payment id can have 64 characters, and no more" {
   })
 }
 
-test "an order that was saved with a longer id can still be shown" {
+test "an order that was saved with an id of over 64 characters can be shown" {
   with_empty_desk(() => {
     id = "x".repeat(65)
     write_file(
@@ -219,7 +219,7 @@ test "a pair that's scanned again isn't refunded again, even if its order is add
   })
 }
 
-test "one bad scan stops them all" {
+test "one bad scan refuses the whole command" {
   with_desk(() => {
     before = read_file(account_file)
     expect run_command(each("settle 1001 B D", "settle 1001 B B D"))
@@ -875,7 +875,7 @@ test "a return for the agreed amount goes ahead, and can be repeated with any am
   })
 }
 
-test "any other amount changes nothing, and doesn't even retry older work" {
+test "a wrong agreed amount changes nothing, and doesn't even retry older work" {
   with_desk(() => {
     Peers.lose_count_of("TRAIL")
     Peers.decline("gift-77")
@@ -964,7 +964,7 @@ test "whatever fails, a return in between can't get a pair taken back for less t
   })
 }
 
-test "no other desk can get in between the check of the amount and the return" {
+test "no other desk can get in between the check of an agreed amount and its return" {
   with_desk(() => {
     (run, rival) = pause_at_each_file_operation(
       "settle 1001 B --agreed 50.00",
@@ -1127,7 +1127,7 @@ test "an older build's uneven split stands, and later refunds even it out" {
   })
 }
 
-test "a split that no build would have made is still damage" {
+test "an order is damaged if it has a split that no build would have made" {
   with_empty_desk(() => {
     write_file("order.json", four_payment_sale([15_000, 10_000, 6_000]))
     for command in ["add order.json", "settle 7 B --to amex", "settle 7 C --to gift-2"] {
@@ -1213,7 +1213,7 @@ table Destination | option: Str {
   amex            | "--to amex-9"
 }
 
-test "whatever is chosen at each visit, it's paid as quoted, and in the end all is paid back" {
+test "whatever is chosen at each visit, refunds are as quoted, and in the end all is paid back" {
   with_two_orders(() => {
     for (scan, cents) in [("A", 4_500), ("B=45", 8_100), ("C", 1_800)] {
       arguments = "{scan} {each(Destination.all).option}"
@@ -1629,7 +1629,7 @@ test "whichever file an order loses, even after its lock, it doesn't start afres
   })
 }
 
-test "nor does an order that an older build saved, with or without its lock" {
+test "an older build's order that loses its record doesn't start afresh, with or without a lock" {
   with_desk(() => {
     expect run_command("settle 1001 C").exit_code == 0
     for name in files_of_the_order() {
