@@ -1,34 +1,13 @@
 // The servers as they behave on a good day. They check the rules at every call.
 import server/scenarios { FakeResponse, PeerRequest, Peers }
-
-// What each payment paid for each of the sample orders.
-const paid: Map<(Text, Text), Int> = Map.of_pairs([
-  (("1001", "visa-4242"), 13_500),
-  (("1001", "gift-77"), 4_500),
-  (("1002", "gift-77"), 2_400),
-  (("1002", "visa-4242"), 7_200),
-  (("1002", "amex-9"), 4_800),
-  (("7", "gift-1"), 10_000),
-  (("7", "visa"), 10_000),
-  (("7", "amex"), 10_000),
-  (("7", "gift-2"), 1_000),
-])
-
-// The SKU of each pair, by its order and its tag.
-const sold: Map<(Text, Text), Text> = Map.of_pairs([
-  (("1001", "A"), "TRAIL"),
-  (("1001", "B"), "LOAFER"),
-  (("1001", "C"), "SANDAL"),
-  (("1002", "A"), "LOAFER"),
-  (("1002", "B"), "TRAIL"),
-  (("1002", "C"), "CLOG"),
-])
+import ./orders { Sale }
 
 data Answered { request: Text, reply: Text }
 pub data Refunded { order: Text, payment: Text, cents: Int }
 pub data Reserved { order: Text, tag: Text, size: Text }  // The tag is the replacement's.
 
 pub shared data Servers {
+  sales: Map<Text, Sale> = Map(),  // by the order's id
   calls: Int = 0,
   answered: Map<Text, Answered> = Map(),  // by server and idempotency key
   refunds: List<Refunded> = [],
@@ -70,7 +49,9 @@ fn Servers.refund(edit self, request: PeerRequest) -> FakeResponse {
 
   cents = request.int_at("cents")
   @refunds.push(Refunded { order, payment, cents })
-  expect cents > 0 and @refunded_to(order, payment) <= paid[(order, payment)]
+  paid = @sales[order].payments.first_where(paying => paying.id == payment)
+    else panic("every refund is to one of its order's payments")
+  expect cents > 0 and @refunded_to(order, payment) <= paid.cents
   FakeResponse { body: "\{\"status\": \"refunded\", \"reference\": \"re_{@refunds.size}\"}" }
 }
 
@@ -79,7 +60,7 @@ fn Servers.reserve(edit self, request: PeerRequest) -> FakeResponse {
   tag = request.text_at("tag")
   sku = request.text_at("sku")
   size = request.text_at("size")
-  expect sku == sold[(order, copy tag.cut('.').0)]
+  expect @sales[order].pairs.any(sold => sold.tag == tag.cut('.').0 and sold.sku == sku)
 
   // No pair is exchanged twice.
   expect not @reserved.any(earlier => earlier.order == order and earlier.tag == tag)
@@ -99,8 +80,11 @@ fn Servers.refunded_to(self, order: Str, payment: Str) -> Int {
 
 // Returns what each of an order's payments has got back for it.
 pub fn Servers.refunded(self, order: Str = "1001") -> List<Int> {
-  paid.keys().filter(((id, _)) => id == order).map(((_, payment)) => @refunded_to(order, payment))
+  @sales[order].payments.map(payment => @refunded_to(order, payment.id))
 }
+
+// Tells the servers what was sold and how it was paid for, so that they can check its calls.
+pub fn Servers.learn_of(edit self, sale: Sale) { @sales[sale.id] = sale }
 
 pub fn Servers.decline(edit self, payment: Str) { @declined.add(payment) }
 

@@ -11,7 +11,7 @@ import ./scenes/checks {
   disk_contents, expect_one_outcome, expect_statement_to_be_true, failure, not_as_agreed,
 }
 import ./scenes/setup {
-  account_file, leave_pairs, pause_at_each_file_operation, replace_in_file, with_desk,
+  account_file, add_order, leave_pairs, pause_at_each_file_operation, replace_in_file, with_desk,
   with_empty_desk, with_two_orders,
 }
 
@@ -1084,10 +1084,8 @@ test "what the chosen payment has no room for is shared evenly, after another wa
         "gift-1 16.66, visa 33.34, gift-2 10.00",
       ),
     )
-    write_file("order.json", sale)
-    for command in ["add order.json", "settle 7 B --to amex"] {
-      expect run_command(command).exit_code == 0
-    }
+    add_order(sale)
+    expect run_command("settle 7 B --to amex").exit_code == 0
 
     expect quoted_shares("C --to gift-2", "7") == shared_out
     expect run_command("settle 7 C --to gift-2").exit_code == 0
@@ -1099,6 +1097,7 @@ test "what the chosen payment has no room for is shared evenly, after another wa
 test "an older build's uneven split stands, and later refunds even it out" {
   with_empty_desk(() => {
     sale = four_payment_sale([11_000, 10_000, 6_000, 4_000])
+    Peers.learn_of(json.decode_strict<Sale>(sale))
     write_file(
       "data/7/account.json",
       "\{\"sale\":{sale},"
@@ -1129,8 +1128,8 @@ test "an older build's uneven split stands, and later refunds even it out" {
 
 test "an order is damaged if it has a split that no build would have made" {
   with_empty_desk(() => {
-    write_file("order.json", four_payment_sale([15_000, 10_000, 6_000]))
-    for command in ["add order.json", "settle 7 B --to amex", "settle 7 C --to gift-2"] {
+    add_order(four_payment_sale([15_000, 10_000, 6_000]))
+    for command in ["settle 7 B --to amex", "settle 7 C --to gift-2"] {
       expect run_command(command).exit_code == 0
     }
 

@@ -1,9 +1,11 @@
 // Sets the scene for this folder's tests. They run the real main on a simulated machine, against
 // the fake servers in src/fakes.tests.
+import json
 import sim
 import server/scenarios { CommandResult, Peers, peer_address, read_file, run_command, write_file }
 import ../fakes
 import ../main
+import ../orders
 import ../samples
 
 with scenarios
@@ -19,6 +21,7 @@ pub fn with_empty_desk(story: fn()) {
     "WAREHOUSE_URL={peer_address("warehouse")}",
     "WAREHOUSE_TOKEN=warehouse-token",
   ]
+  Peers.learn_of(samples.sale())
   scenarios.run(
     main.main,
     autostart: false,
@@ -39,10 +42,15 @@ pub fn with_desk(story: fn()) {
 // Runs a story at a desk that has both sample orders on file.
 pub fn with_two_orders(story: fn()) {
   with_desk(() => {
-    write_file("other_order.json", samples.other_order_json)
-    expect run_command("add other_order.json").exit_code == 0
+    add_order(samples.other_order_json)
     story()
   })
+}
+
+pub fn add_order(order_json: Str) {
+  Peers.learn_of(json.decode_strict<orders.Sale>(order_json))
+  write_file("other_order.json", order_json)
+  expect run_command("add other_order.json").exit_code == 0
 }
 
 pub fn replace_in_file(path: Str, piece: Str, replacement: Str) {
