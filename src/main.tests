@@ -11,8 +11,8 @@ import ./scenes/checks {
   disk_contents, expect_one_outcome, expect_statement_to_be_true, failure, not_as_agreed,
 }
 import ./scenes/setup {
-  account_file, add_order, leave_pairs, pause_at_each_file_operation, replace_in_file, with_desk,
-  with_empty_desk, with_two_orders,
+  account_file, add_order, leave_pairs, pause_at_each_file_operation, put_on_file, replace_in_file,
+  with_desk, with_empty_desk, with_two_orders,
 }
 
 with scenarios
@@ -101,19 +101,12 @@ test "an order id, a tag or a payment id can have 64 characters, and no more" {
   })
 }
 
+const long_id_record: Str = embed "scenes/records/long_id.json"
+
 test "an order that was saved with an id of over 64 characters can be shown" {
   with_empty_desk(() => {
+    put_on_file(long_id_record)
     id = "x".repeat(65)
-    write_file(
-      "data/{id}/account.json",
-      `{"sale":{"id":"`
-        + id
-        + `","customer":"Ann Lee","pairs":[{"tag":"A","sku":"TRAIL",`
-        + `"name":"Trail Runner","size":"42","cents":10000}],"offers":{"second_pair_percent":0,`
-        + `"percent_off":0},"payments":[{"id":"visa","kind":"card","cents":10000}]},"histories":`
-        + `[{"exchanges":[],"state":{"waiting":{"exchange":"4e"}}}],"settlements":[],`
-        + `"confirmations":{}}`,
-    )
     statement = """
       Order {id} for Ann Lee
 
@@ -698,22 +691,11 @@ test "a quote for an exchange says what happens if it's in stock, and if it's so
   })
 }
 
+const odd_cents_record: Str = embed "scenes/records/odd_cents.json"
+
 test "a quote counts earlier returns to the cent, and leaves out what's still owed for them" {
   with_empty_desk(() => {
-    write_file(
-      "data/2002/account.json",
-      `{"sale":{"id":"2002","customer":"Ann Lee","pairs":[`
-        + `{"tag":"A","sku":"BOOT","name":"Winter Boot","size":"39","cents":12999},`
-        + `{"tag":"B","sku":"SNEAKER","name":"Court Sneaker","size":"39","cents":8995},`
-        + `{"tag":"C","sku":"FLAT","name":"Ballet Flat","size":"38","cents":4999}],`
-        + `"offers":{"second_pair_percent":50,"percent_off":10},"payments":[`
-        + `{"id":"visa","kind":"card","cents":14245},{"id":"gift-1","kind":"voucher","cents":5000},`
-        + `{"id":"gift-2","kind":"voucher","cents":1000}]},"histories":[`
-        + `{"exchanges":[{"size":"40","reservation":"R-1","settlement":0}],"state":"kept"},`
-        + `{"exchanges":[],"state":"kept"},`
-        + `{"exchanges":[],"state":{"refunded":{"wish":"refund","settlement":0}}}],`
-        + `"settlements":[{"refunds":[3165,1111,223]}],"confirmations":{}}`,
-    )
+    put_on_file(odd_cents_record)
     stdout = """
       Quote on order 2002 for Ann Lee
 
@@ -797,18 +779,11 @@ test "a quote for nothing but a repeat has no sections" {
   })
 }
 
+const free_pair_record: Str = embed "scenes/records/free_pair.json"
+
 test "a quote for a free second pair refunds nothing, and names no payment" {
   with_empty_desk(() => {
-    write_file(
-      "data/3003/account.json",
-      `{"sale":{"id":"3003","customer":"Ann Lee","pairs":[`
-        + `{"tag":"A","sku":"RUNNER","name":"Trail Runner","size":"42","cents":10000},`
-        + `{"tag":"B","sku":"LOAFER","name":"City Loafer","size":"41","cents":8000}],`
-        + `"offers":{"second_pair_percent":100,"percent_off":0},`
-        + `"payments":[{"id":"visa","kind":"card","cents":10000}]},`
-        + `"histories":[{"exchanges":[],"state":"kept"},{"exchanges":[],"state":"kept"}],`
-        + `"settlements":[],"confirmations":{}}`,
-    )
+    put_on_file(free_pair_record)
     before = disk_contents()
     stdout = """
       Quote on order 3003 for Ann Lee
@@ -1051,40 +1026,35 @@ test "a chosen payment gets no more than it paid, even while that's owed, and no
   })
 }
 
-// Order 7, with no offers and four payments, of which amex paid 100.00 and gift-2 paid 10.00.
-fn four_payment_sale(prices: [Int], gift: Int = 10_000, visa: Int = 10_000) -> Text {
-  shoes: [(Str, Str, Str)] = [
-    ("A", "BOOT", "Winter Boot"),
-    ("B", "TRAIL", "Trail Runner"),
-    ("C", "SANDAL", "Beach Sandal"),
-    ("D", "SLIPPER", "House Slipper"),
-  ]
-  var pairs = List<Text>()
-  for at, cents in prices {
-    (tag, sku, name) = shoes[at]
-    pairs.push("""
-      \{"tag":"{tag}","sku":"{sku}","name":"{name}","size":"42","cents":{cents}}
-      """)
-  }
-
-  """
-    \{"id":"7","customer":"Ann Lee","pairs":[{pairs.join(",")}],
-    "offers":\{"second_pair_percent":0,"percent_off":0},"payments":[
-    \{"id":"gift-1","kind":"voucher","cents":{gift}},\{"id":"visa","kind":"card","cents":{visa}},
-    \{"id":"amex","kind":"card","cents":10000},\{"id":"gift-2","kind":"voucher","cents":1000}]}
-    """
+// Order 7, with no offers and four payments. The boots' price has to make the total right.
+fn four_payment_order(boots: Int = 15_000, gift: Int = 10_000, visa: Int = 10_000) -> Text {
+  json.encode(orders.Sale {
+    id: "7",
+    customer: "Ann Lee",
+    pairs: [
+      orders.Pair { tag: "A", sku: "BOOT", name: "Winter Boot", size: "42", cents: boots },
+      orders.Pair { tag: "B", sku: "TRAIL", name: "Trail Runner", size: "42", cents: 10_000 },
+      orders.Pair { tag: "C", sku: "SANDAL", name: "Beach Sandal", size: "42", cents: 6_000 },
+    ],
+    payments: [
+      orders.Payment { id: "gift-1", kind: :voucher, cents: gift },
+      orders.Payment { id: "visa", kind: :card, cents: visa },
+      orders.Payment { id: "amex", kind: :card, cents: 10_000 },
+      orders.Payment { id: "gift-2", kind: :voucher, cents: 1_000 },
+    ],
+  })
 }
 
 test "what the chosen payment has no room for is shared evenly, after another was filled" {
   with_empty_desk(() => {
-    (sale, shared_out) = each(
-      (four_payment_sale([15_000, 10_000, 6_000]), "gift-1 25.00, visa 25.00, gift-2 10.00"),
+    (order, shared_out) = each(
+      (four_payment_order(), "gift-1 25.00, visa 25.00, gift-2 10.00"),
       (
-        four_payment_sale([13_000, 10_000, 6_000], gift: 6_000, visa: 12_000),
+        four_payment_order(boots: 13_000, gift: 6_000, visa: 12_000),
         "gift-1 16.66, visa 33.34, gift-2 10.00",
       ),
     )
-    add_order(sale)
+    add_order(order)
     expect run_command("settle 7 B --to amex").exit_code == 0
 
     expect quoted_shares("C --to gift-2", "7") == shared_out
@@ -1094,20 +1064,11 @@ test "what the chosen payment has no room for is shared evenly, after another wa
   })
 }
 
+const uneven_split_record: Str = embed "scenes/records/uneven_split.json"
+
 test "an older build's uneven split stands, and later refunds even it out" {
   with_empty_desk(() => {
-    sale = four_payment_sale([11_000, 10_000, 6_000, 4_000])
-    Peers.learn_of(json.decode_strict<Sale>(sale))
-    write_file(
-      "data/7/account.json",
-      "\{\"sale\":{sale},"
-        + `"histories":[{"exchanges":[],"state":"kept"},`
-        + `{"exchanges":[],"state":{"refunded":{"wish":"refund","settlement":0}}},`
-        + `{"exchanges":[],"state":{"refunded":{"wish":"refund","settlement":1}}},`
-        + `{"exchanges":[],"state":"kept"}],"settlements":[{"refunds":[0,0,10000,0],"chosen":"amex"},`
-        + `{"refunds":[5000,0,0,1000],"chosen":"gift-2"}],`
-        + `"confirmations":{"7:1:amex":"re_1","7:2:gift-1":"re_2","7:2:gift-2":"re_3"},"chosen":"gift-2"}`,
-    )
+    put_on_file(uneven_split_record)
     uneven = """
       Settlement 2
         C Beach Sandal, size 42    60.00  returned
@@ -1116,19 +1077,19 @@ test "an older build's uneven split stands, and later refunds even it out" {
           to voucher gift-2        10.00  sent, reference re_3
 
       """
-    expect run_command("show 7").stdout.contains(uneven)
-    expect quoted_shares("D", "7") == "visa 40.00"
-    expect quoted_shares("A", "7") == "gift-1 30.00, visa 80.00"
+    expect run_command("show 8").stdout.contains(uneven)
+    expect quoted_shares("D", "8") == "visa 40.00"
+    expect quoted_shares("A", "8") == "gift-1 30.00, visa 80.00"
 
-    for scan in ["D", "A"] { expect run_command("settle 7 {scan}").exit_code == 0 }
+    for scan in ["D", "A"] { expect run_command("settle 8 {scan}").exit_code == 0 }
     expect refunds_made() == "visa 40.00, gift-1 50.00, visa 60.00"
-    expect run_command("show 7").stdout.contains(uneven)
+    expect run_command("show 8").stdout.contains(uneven)
   })
 }
 
 test "an order is damaged if it has a split that no build would have made" {
   with_empty_desk(() => {
-    add_order(four_payment_sale([15_000, 10_000, 6_000]))
+    add_order(four_payment_order())
     for command in ["settle 7 B --to amex", "settle 7 C --to gift-2"] {
       expect run_command(command).exit_code == 0
     }

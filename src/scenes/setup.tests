@@ -1,6 +1,6 @@
 // Sets the scene for this folder's tests. They run the real main on a simulated machine, against
 // the fake servers in src/fakes.tests.
-import json
+import json { Json }
 import sim
 import server/scenarios { CommandResult, Peers, peer_address, read_file, run_command, write_file }
 import ../fakes
@@ -51,6 +51,15 @@ pub fn add_order(order_json: Str) {
   Peers.learn_of(json.decode_strict<orders.Sale>(order_json))
   write_file("other_order.json", order_json)
   expect run_command("add other_order.json").exit_code == 0
+}
+
+data Record is Json { sale: orders.Sale }
+
+// Puts a saved record from records/ in its order's folder, with no other file beside it.
+pub fn put_on_file(record: Str) {
+  sale = json.decode<Record>(record).sale
+  Peers.learn_of(sale)
+  write_file("data/{sale.id}/account.json", record)
 }
 
 pub fn replace_in_file(path: Str, piece: Str, replacement: Str) {
