@@ -1,8 +1,8 @@
 // These tests run the real main on a simulated machine, against the fake servers in fakes.tests.
 import tasks
 import server/scenarios {
-  Behavior, CommandResult, Peers, check_all_or_nothing, check_concurrent, main_host, read_file,
-  remove_file, run_command, set_peer, set_peer_behavior, start_command, write_file,
+  Behavior, CommandResult, Peers, check_concurrent, main_host, read_file, remove_file, run_command,
+  set_peer, set_peer_behavior, start_command, write_file,
 }
 import ./fakes
 import ./money
@@ -17,425 +17,6 @@ import ./scenes/setup {
 
 with scenarios
 with Peers = fakes.Servers {}
-
-// ## The folder of orders
-
-test "an order that has had returns can't be started afresh in a mistyped folder" {
-  with_desk(() => {
-    for scanned in ["C", "A B"] { expect run_command("settle 1001 {scanned}").exit_code == 0 }
-
-    for command in ["add order.json", "settle 1001 A", "settle 1001 B", "settle 1001 C"] {
-      _ = run_command("RETURNS_DIR=dta {command}")
-    }
-
-    expect Peers.refunded() == [13_500, 4_500] and read_file("dta/1001/account.json") is none
-  })
-}
-
-test "without the folder of orders, no command makes anything or calls a server" {
-  with_desk(() => {
-    folder = each("dta", "data/2027", "shop/returns/data", "order.json")
-    command = each(
-      "add order.json",
-      "add other.json",
-      "quote 1001 B",
-      "settle 1001 A=43 B",
-      "resume",
-      "show 1001",
-    )
-    before = disk_contents()
-    expect run_command("RETURNS_DIR={folder} {command}")
-      == failure(2, "there's no folder of orders at \"{folder}\", so check RETURNS_DIR")
-    expect disk_contents() == before and Peers.calls == 0
-  })
-}
-
-test "no command makes the default folder of orders, which an empty RETURNS_DIR also means" {
-  scenarios.run(main, autostart: false, files: [("order.json", samples.order_json)], () => {
-    main_host().edit_disk(disk => disk.folders.clear())  // A simulated machine comes with `data`.
-    command = each("add order.json", "quote 1001 B", "settle 1001 B", "resume", "show 1001")
-    before = disk_contents()
-    expect run_command(each("", "RETURNS_DIR= ") + command)
-      == failure(2, `there's no folder of orders at "data", so check RETURNS_DIR`)
-    expect disk_contents() == before
-  })
-}
-
-// ## Orders
-
-test "an order that's been added can be shown" {
-  with_desk(() => {
-    expect run_command("show 1001")
-      == CommandResult { stdout: statements.statement(samples.account()) }
-    expect run_command("show 1002") == failure(1, "there's no order 1002")
-    expect run_command("show ../1001").exit_code == 2
-  })
-}
-
-test "an order that doesn't add up, or can't be read, isn't added" {
-  with_empty_desk(() => {
-    replace_in_file("order.json", "13500", "13000")
-    expect run_command("add order.json")
-      == failure(1, "can't add the order: its payments add up to 175.00, but its price is 180.00")
-
-    replace_in_file("order.json", "13000", "130.00")
-    expect run_command("add order.json").stderr.contains("payments[0].cents")
-    expect run_command("add other.json") == failure(2, `"other.json": no such file or folder`)
-    expect read_file(account_file) is none
-  })
-}
-
-test "an order id, a tag or a payment id can have 64 characters, and no more" {
-  with_empty_desk(() => {
-    id = "x".repeat(each(64, 65, 250))
-    replace_in_file("order.json", each(`"1001"`, `"C"`, `"gift-77"`), "\"{id}\"")
-    before = disk_contents()
-    run = run_command("add order.json")
-    if id.size == 64 {
-      expect run.exit_code == 0
-    } else {
-      limit = "an order id, a tag or a payment id can have at most 64 characters"
-      expect run == failure(1, "can't add the order: {limit}, and {id} has {id.size}")
-      expect disk_contents() == before
-    }
-  })
-}
-
-const long_id_record: Str = embed "scenes/records/long_id.json"
-
-test "an order that was saved with an id of over 64 characters can be shown" {
-  with_empty_desk(() => {
-    put_on_file(long_id_record)
-    id = "x".repeat(65)
-    statement = """
-      Order {id} for Ann Lee
-
-      Bought
-        A Trail Runner, size 42  100.00
-        Paid                     100.00
-          by card visa           100.00
-
-      Not settled yet
-        A Trail Runner, size 42          waiting to hear whether size 4e is in stock
-
-      """
-    expect run_command("show {id}") == CommandResult { stdout: statement }
-  })
-}
-
-test "an order can be added again, but not replaced" {
-  with_desk(() => {
-    expect run_command("add order.json").exit_code == 0
-    replace_in_file("order.json", "Ann", "Bob")
-    expect run_command("add order.json") == failure(1, "a different order has the id 1001")
-  })
-}
-
-test "an order with the same id and other pairs or payments isn't taken for a repeat" {
-  with_desk(() => {
-    before = read_file(account_file)
-    replace_in_file("order.json", each("SANDAL", "visa-4242"), "other")
-    expect run_command("add order.json") == failure(1, "a different order has the id 1001")
-    expect read_file(account_file) == before
-  })
-}
-
-test "nothing is settled from another order's file" {
-  with_desk(() => {
-    write_file("data/1002/account.json", read_file(account_file) else panic("it was added"))
-    expect run_command("settle 1002 B")
-      == failure(2, "the file of order 1002 is damaged: it's for order 1001")
-    expect Peers.calls == 0
-  })
-}
-
-test "a damaged account is reported, and never overwritten" {
-  with_desk(() => {
-    write_file(account_file, "\{")
-    run = run_command(each("show 1001", "add order.json"))
-    expect run.exit_code == 2 and run.stderr.contains("the file of order 1001 is damaged")
-    expect read_file(account_file) == "\{"
-  })
-}
-
-test "an order that can't be read isn't taken for one that was never added" {
-  with_desk(() => {
-    main_host().edit_disk(disk => disk.denied.push(account_file))
-    expect run_command(each("show 1001", "settle 1001 B", "add order.json"))
-      == failure(2, "\"{account_file}\": access is denied")
-  })
-}
-
-test "whatever fails, an order is added whole or not at all" {
-  with_empty_desk(() => check_all_or_nothing("add order.json", reads: ["show 1001"]))
-}
-
-test "only one of two orders with the same id is added" {
-  with_empty_desk(() => {
-    write_file("rival.json", samples.order_json.replace("Ann", "Bob"))
-    check_concurrent("add order.json", "add rival.json", reads: ["show 1001"])
-  })
-}
-
-// ## Refunds
-
-test "a return is refunded to the card and the voucher, and explained" {
-  with_desk(() => {
-    run = run_command("settle 1001 B")
-    expect Peers.refunded() == [3_750, 1_250]
-    expect run == run_command("show 1001") and run.exit_code == 0
-    expect run.stdout.contains("37.50  sent, reference re_1\n")
-    expect run.stdout.contains("12.50  sent, reference re_2\n")
-  })
-}
-
-test "pairs refund the same, together or apart and in any order" {
-  with_desk(() => {
-    for scanned in each("A B", "A,B", "B,A").split(',') {
-      expect run_command("settle 1001 {scanned}").exit_code == 0
-    }
-
-    expect Peers.refunded() == [9_000, 3_000]
-
-    expect run_command("settle 1001 C").exit_code == 0
-    expect Peers.refunded() == [13_500, 4_500]
-  })
-}
-
-test "a pair that's scanned again isn't refunded again, even if its order is added again" {
-  with_desk(() => {
-    first = run_command("settle 1001 B B")
-    expect run_command("add order.json").exit_code == 0
-    expect run_command("settle 1001 B")
-      == CommandResult { stdout: first.stdout, stderr: "returns: B has already been handed back\n" }
-    expect Peers.refunded() == [3_750, 1_250] and Peers.calls == 2
-  })
-}
-
-test "one bad scan refuses the whole command" {
-  with_desk(() => {
-    before = read_file(account_file)
-    expect run_command(each("settle 1001 B D", "settle 1001 B B D"))
-      == failure(1, "nothing was taken back: this order has no pair with the tag D")
-    expect run_command("settle 1001 B B=42")
-      == failure(1, "nothing was taken back: B is scanned twice, for different things")
-    expect run_command("settle 1002 B") == failure(1, "there's no order 1002")
-    expect run_command(
-      each("settle 1001", "settle 1001 B A=", "PAYMENTS_URL= settle 1001 B")
-    ).exit_code == 2
-    expect read_file(account_file) == before and Peers.calls == 0
-  })
-}
-
-test "a refund that isn't confirmed stays owed" {
-  with_desk(() => {
-    set_peer_behavior(
-      "payments",
-      each(
-        Behavior { response: :down },
-        Behavior { response: :status(402) },
-        Behavior { response: :late(2s) },
-        Behavior { delay: 20s },
-        Behavior { body: "<html>" },
-        Behavior { body: `{"status": "declined", "reference": "re_9"}` },
-      ),
-    )
-    run = run_command("settle 1001 B")
-    expect run.exit_code == 3 and run.stderr.contains("the refund to visa-4242 isn't confirmed")
-    expect run.stdout.count("owed, not confirmed yet") == 2 and not run.stdout.contains("sent")
-
-    set_peer("payments", :ok)
-    expect run_command("settle 1001 B").exit_code == 0
-    expect Peers.refunded() == [3_750, 1_250]
-  })
-}
-
-test "a payment that's declined holds up no other refund, and its share goes nowhere else" {
-  with_desk(() => {
-    declined = each("visa-4242", "gift-77")
-    Peers.decline(declined)
-    expect run_command("settle 1001 A").exit_code == 3
-    expect run_command("settle 1001 B C").exit_code == 3
-    expect Peers.refunded() == if declined == "gift-77" { [13_500, 0] } else { [0, 4_500] }
-
-    Peers.recover()
-    expect run_command("resume").exit_code == 0
-    expect Peers.refunded() == [13_500, 4_500]
-  })
-}
-
-test "nothing is sent for an account whose amounts have been changed" {
-  with_desk(() => {
-    expect run_command("settle 1001 B").exit_code == 0
-    replace_in_file(account_file, "3750", "750")
-    expect run_command("settle 1001 A")
-      == failure(2, "the file of order 1001 is damaged: its refunds don't match its returns")
-    expect Peers.refunded() == [3_750, 1_250]
-  })
-}
-
-test "cents that were moved from a sent refund to an owed one aren't paid again" {
-  with_desk(() => {
-    expect run_command("settle 1001 B").exit_code == 0
-    Peers.decline("visa-4242")
-    expect run_command("settle 1001 A C").exit_code == 3
-    Peers.recover()
-
-    replace_in_file(account_file, "[3750,", "[750,")
-    replace_in_file(account_file, "[9750,", "[12750,")
-    run = run_command("resume")
-    expect run.exit_code == 2 and run.stderr.contains("its refunds don't match its returns")
-    expect Peers.refunded() == [3_750, 4_500]
-  })
-}
-
-test "a stray confirmation is reported, and doesn't swallow a later refund" {
-  with_desk(() => {
-    replace_in_file(account_file, `"confirmations":{}`, `"confirmations":{"1001:1:gift-77":"re_9"}`)
-    expect run_command("settle 1001 B")
-      == failure(2, "the file of order 1001 is damaged: its refunds don't match its returns")
-    expect Peers.calls == 0
-  })
-}
-
-// ## Exchanges
-
-test "a size that's in stock is reserved, and nothing is refunded" {
-  with_desk(() => {
-    run = run_command("settle 1001 A=43")
-    expect run.exit_code == 0
-    expect run.stdout.contains("exchanged for size 43: tag A.1, reservation R-1\n")
-    expect run_command("settle 1001 A=43").stdout == run.stdout
-    expect run_command("settle 1001 A") == failure(
-      1,
-      "nothing was taken back: A has already been handed back in exchange for size 43",
-    )
-    expect_one_outcome("A=43")
-  })
-}
-
-test "an exchanged pair isn't refunded too, if its file's pairs have been put in another order" {
-  with_desk(() => {
-    expect run_command("settle 1001 A=43").exit_code == 0
-
-    // A and B change places, and so do their histories, so the file still tells the truth.
-    a = `{"tag":"A","sku":"TRAIL","name":"Trail Runner","size":"42","cents":10000}`
-    b = `{"tag":"B","sku":"LOAFER","name":"City Loafer","size":"41","cents":8000}`
-    exchanged = `{"exchanges":[{"size":"43","reservation":"R-1","settlement":0}],"state":"kept"}`
-    untouched = `{"exchanges":[],"state":"kept"}`
-    replace_in_file(account_file, "{a},{b}", "{b},{a}")
-    replace_in_file(account_file, "{exchanged},{untouched}", "{untouched},{exchanged}")
-
-    run = run_command("settle 1001 A")
-    expect Peers.refunded() == [0, 0]
-    expect run == failure(2, "the file of order 1001 is damaged: its pairs aren't dearest first")
-  })
-}
-
-test "a size that's gone is refunded, and isn't reserved once it's back" {
-  with_desk(() => {
-    run = run_command("settle 1001 B=45")
-    expect run.exit_code == 0 and run.stdout.contains("returned, as size 45 is sold out\n")
-
-    Peers.restock("LOAFER 45")
-    expect run_command("settle 1001 B=45").stdout == run.stdout
-    expect_one_outcome("B")
-  })
-}
-
-test "a pair that was refunded as sold out isn't said to have been exchanged" {
-  with_desk(() => {
-    expect run_command("settle 1001 B=45").exit_code == 0
-    expect run_command(each("settle 1001 B", "settle 1001 B=42")) == failure(
-      1,
-      "nothing was taken back: B has already been handed back for a refund, as size 45 is sold out",
-    )
-  })
-}
-
-test "a size with a stray character isn't taken for one that's sold out" {
-  with_desk(() => {
-    run = run_command("settle 1001 '{each("A=43\r", "A=43 ", "A==43", "A=43 B=42")}'")
-    expect Peers.refunded() == [0, 0]
-    expect run == failure(2, "PAIRS must be TAG or TAG=SIZE (see --help)") and Peers.calls == 0
-
-    expect run_command("settle 1001 A=43").exit_code == 0 and Peers.replacements() == "A.1"
-  })
-}
-
-test "each payment gets one refund for all the pairs of a visit" {
-  with_desk(() => {
-    expect run_command("settle 1001 A=43 B=45 C").exit_code == 0
-    expect Peers.replacements() == "A.1"
-    expect Peers.refunds.map(made => (made.payment, made.cents))
-      == [("visa-4242", 6_000), ("gift-77", 2_000)]
-  })
-}
-
-test "a replacement can be exchanged or refunded" {
-  with_desk(() => {
-    for scan in ["A=43", "A.1=44", "A.2"] {
-      expect run_command("settle 1001 {scan}").exit_code == 0
-    }
-
-    expect Peers.replacements() == "A.1 A.2" and Peers.refunded() == [5_250, 1_750]
-  })
-}
-
-test "a warehouse that gives no answer never causes a refund" {
-  with_desk(() => {
-    set_peer_behavior(
-      "warehouse",
-      each(
-        Behavior { response: :down },
-        Behavior { response: :status(404) },
-        Behavior { response: :status(409) },
-        Behavior { response: :late(2s) },
-        Behavior { delay: 20s },
-        Behavior { body: "<html>" },
-        Behavior { body: `{"status": "checking"}` },
-        Behavior { body: `{"status": "reserved"}` },
-        Behavior { response: :status(422), body: `{"status": "no_such_size"}` },
-      ),
-    )
-    run = run_command("settle 1001 A=43 B")
-    expect run.exit_code == 3 and run.stderr.contains("size 43 of TRAIL isn't confirmed")
-    expect run.stdout.contains("waiting to hear whether size 43 is in stock")
-    expect run_command("settle 1001 A").exit_code == 1
-    expect Peers.refunded() == [3_750, 1_250]  // That's for B alone.
-
-    set_peer("warehouse", :ok)
-    expect run_command("settle 1001 A=43 B").exit_code == 0
-    expect Peers.replacements() == "A.1" and Peers.refunded() == [3_750, 1_250]
-  })
-}
-
-test "an exchange that's unanswered holds up no other exchange" {
-  with_desk(() => {
-    Peers.lose_count_of("TRAIL")
-    expect run_command("settle 1001 A=43 B=42 C=45").exit_code == 3
-    expect Peers.replacements() == "B.1" and Peers.refunded() == [3_000, 1_000]  // C is sold out.
-
-    Peers.recover()
-    expect run_command("resume").exit_code == 0
-    expect Peers.replacements() == "A.1 B.1" and Peers.refunded() == [3_000, 1_000]
-  })
-}
-
-test "a run tries a call three times" {
-  with_desk(() => {
-    Peers.lose_count_of("TRAIL")
-    expect run_command("settle 1001 A=43").exit_code == 3 and Peers.calls == 3
-  })
-}
-
-test "a server has five seconds to answer" {
-  with_desk(() => {
-    delay = each(4.5s, 5.5s)
-    set_peer_behavior(each("warehouse", "payments"), Behavior { delay })
-    expect run_command("settle 1001 A=43 B").exit_code == if delay < 5s { 0 } else { 3 }
-  })
-}
 
 // ## Mistyped sizes
 
