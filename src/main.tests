@@ -6,178 +6,16 @@ import server/scenarios {
 }
 import ./fakes
 import ./money
-import ./samples
 import ./scenes/checks {
   disk_contents, expect_one_outcome, expect_statement_to_be_true, failure, not_as_agreed,
 }
 import ./scenes/setup {
-  account_file, add_order, leave_pairs, pause_at_each_file_operation, put_on_file, replace_in_file,
-  with_desk, with_empty_desk, with_two_orders,
+  Wanted, account_file, add_order, leave_pairs, pause_at_each_file_operation, put_on_file,
+  replace_in_file, with_desk, with_empty_desk, with_two_orders,
 }
 
 with scenarios
 with Peers = fakes.Servers {}
-
-// ## Mistyped sizes
-
-test "a mistyped size can be put right, and leaves no trace" {
-  with_desk(() => {
-    expect run_command("settle 1001 A=4e").exit_code == 3
-    scan = each("A=43", "A")
-    run = run_command("settle 1001 {scan}")
-
-    var unmistaken = samples.account()
-    samples.visit(edit unmistaken, scan, :reserved("R-1"))
-    for at, payout in unmistaken.unconfirmed_payouts() { unmistaken.confirm(payout, "re_{at + 1}") }
-    expect run == CommandResult { stdout: statements.statement(unmistaken) }
-    expect_one_outcome(scan)
-  })
-}
-
-const scan_again = "returns: order 1001 isn't finished: there's no size 4e, so scan A again\n"
-
-test "a size that doesn't exist settles nothing, and is asked for only once" {
-  with_desk(() => {
-    run = run_command("settle 1001 A=4e")
-    shown = run_command("show 1001")
-    expect run == CommandResult { exit_code: 3, stdout: shown.stdout, stderr: scan_again }
-    expect shown.exit_code == 0 and not shown.stdout.contains("Settlement")
-    expect shown.stdout.ends_with("  there's no size 4e, so scan this pair again\n")
-
-    expect run_command("resume") == run
-    expect run_command("settle 1001 A=4e")
-      == CommandResult { ..run, stderr: "returns: A has already been handed back\n" + scan_again }
-    expect Peers.calls == 1
-  })
-}
-
-test "a size that doesn't exist holds up no other scan, and hides no refund that's owed" {
-  with_desk(() => {
-    Peers.decline("gift-77")
-    run = run_command("settle 1001 A=4e B=42 C")
-    expect Peers.replacements() == "B.1" and Peers.refunded() == [3_000, 0]
-    expect run.exit_code == 3
-    expect run.stderr.ends_with(
-      scan_again + "returns: order 1001 isn't finished, so run `returns resume` later\n"
-    )
-
-    Peers.recover()
-    expect run_command("resume").stderr == scan_again and Peers.refunded() == [3_000, 1_000]
-  })
-}
-
-test "every pair that has to be scanned again is named by the tag that it has now" {
-  with_desk(() => {
-    expect run_command("settle 1001 B=42").exit_code == 0
-    expect run_command("settle 1001 A=4e B.1=4f").stderr
-      == scan_again + "returns: order 1001 isn't finished: there's no size 4f, so scan B.1 again\n"
-    expect run_command(each("settle 1001 B", "settle 1001 A.1", "settle 1001 B.2")).exit_code == 1
-  })
-}
-
-test "each size is asked for under a new key, and a replacement starts again from the first" {
-  with_desk(() => {
-    for scan in ["A=4e", "A=4f", "A=4f", "A=4e", "A=43", "A.1=4e", "A.1=44"] {
-      _ = run_command("settle 1001 {scan}")
-    }
-
-    expect Peers.answered.keys().join(" ").replace("warehouse ", "")
-      == "1001:A.1 1001:A.1:1 1001:A.1:2 1001:A.1:3 1001:A.2 1001:A.2:1"
-    expect Peers.calls == 6 and Peers.replacements() == "A.1 A.2" and Peers.refunded() == [0, 0]
-  })
-}
-
-test "whatever fails, a mistyped size can be put right afterward" {
-  with_desk(() => {
-    _ = simulate(() => run_command("settle 1001 A=4e"))
-    _ = run_command("resume")
-    expect Peers.refunded() == [0, 0]
-
-    expect run_command("settle 1001 A=43").exit_code == 0
-    expect_one_outcome("A=43")
-  })
-}
-
-test "whatever fails, a customer who corrects a size and then changes their mind gets only one" {
-  with_desk(() => {
-    expect run_command("settle 1001 A=4e").exit_code == 3
-    (first, second) = each(("A=43", "A"), ("A", "A=43"))
-    _ = simulate(() => run_command("settle 1001 {first}"))
-    run = run_command("settle 1001 {second}")
-    expect run.exit_code is 0 | 1 and run_command("resume").exit_code == 0
-    expect_one_outcome(if run.exit_code == 0 { second } else { first })
-  })
-}
-
-test "of two desks that put a size right at once, one is refused" {
-  with_desk(() => {
-    expect run_command("settle 1001 A=4e").exit_code == 3
-    scanned = each(["A=43", "A"], ["A", "A=43"], ["A=43", "A=44"])
-    runs = simulate(only: [], () => tasks.map(scanned, scan => run_command("settle 1001 {scan}")))
-    expect runs.map(run => run.exit_code).sorted() == [0, 1]
-    expect_one_outcome(scanned[if runs[0].exit_code == 0 { 0 } else { 1 }])
-  })
-}
-
-table Wanted | scan: Str {
-  refund     | "A"
-  in_stock   | "A=43"
-  sold_out   | "A=45"
-  typo       | "A=4e"
-  other_typo | "A=4f"
-}
-
-// `lost` means that the warehouse acts on the call, but the desk doesn't hear its answer.
-type Line = clear | down | lost
-
-fn Line.response(self) -> scenarios.PeerResponse {
-  match self {
-    :clear => :ok
-    :down => :down
-    :lost => :late(10ms)
-  }
-}
-
-// With nothing wanted, the clerk runs `resume`.
-data Turn { wanted: Wanted?, line: Line }
-type Turns = List<Turn> where it.size <= 8
-type Progress = at_home | unanswered | to_scan_again | settled
-
-test "whatever is scanned or lost, a pair can still be settled, and only once" (turns: Turns) {
-  with_desk(() => {
-    var progress = Progress.at_home, latest: Wanted? = none
-
-    // At last the warehouse is heard, and the customer asks for their money.
-    ending = [Turn { wanted: none, line: :clear }, Turn { wanted: :refund, line: :clear }]
-    for turn in turns + ending {
-      set_peer("warehouse", turn.line.response(), optional: true)
-      run = run_command(
-        if turn.wanted is some(wanted) { "settle 1001 {wanted.scan}" } else { "resume" }
-      )
-      _ = tasks.sleep(1s)
-
-      if turn.wanted is not none and turn.wanted != latest {
-        if progress is :unanswered | :settled {
-          expect run.exit_code == 1
-          continue
-        }
-
-        latest = turn.wanted
-        progress = if latest is some(:refund) { :settled } else { :unanswered }
-      }
-
-      if progress is :unanswered and turn.line is :clear {
-        progress = if latest is some(:typo | :other_typo) { :to_scan_again } else { :settled }
-      }
-
-      expect run.exit_code == if progress is :at_home | :settled { 0 } else { 3 }
-      expect run.stderr.contains("scan A again") == (progress is :to_scan_again)
-      if progress is not :settled { expect Peers.refunded() == [0, 0] }
-    }
-
-    expect_one_outcome(if latest is some(:in_stock) { "A=43" } else { "A" })
-  })
-}
 
 // ## Refusals
 
@@ -219,203 +57,6 @@ test "a refused command says one thing, which is true, and changes nothing" (wis
       expect quoted == run
       expect (read_file(account_file), Peers.calls) == before
     }
-  })
-}
-
-// ## Quotes
-
-test "a quote gives the refund, and counts a pair once however often it's scanned" {
-  with_desk(() => {
-    stdout = """
-      Quote on order 1001 for Ann Lee
-
-      If you go ahead
-        B City Loafer, size 41                    80.00  to be returned
-        Offer unwound: Second pair 50% off       -10.00
-        Offer unwound: Spend 200.00, save 20.00  -20.00
-        Refund                                    50.00
-          to card visa-4242                       37.50
-          to voucher gift-77                      12.50
-        Price of what you keep                   130.00
-
-      """
-    expect run_command(each("quote 1001 B", "quote 1001 B B")) == CommandResult { stdout }
-  })
-}
-
-test "a quote for an exchange says what happens if it's in stock, and if it's sold out" {
-  with_desk(() => {
-    stdout = """
-      Quote on order 1001 for Ann Lee
-
-      If every size is in stock
-        A Trail Runner, size 42                          to be exchanged for size 43
-        C Beach Sandal, size 42                   60.00  to be returned
-        Offer unwound: Spend 200.00, save 20.00  -20.00
-        Refund                                    40.00
-          to card visa-4242                       30.00
-          to voucher gift-77                      10.00
-        Price of what you keep                   140.00
-
-      If every size is sold out
-        A Trail Runner, size 42                  100.00  to be returned, if size 43 is sold out
-        C Beach Sandal, size 42                   60.00  to be returned
-        Offer unwound: Second pair 50% off       -40.00
-        Offer unwound: Spend 200.00, save 20.00  -20.00
-        Refund                                   100.00
-          to card visa-4242                       75.00
-          to voucher gift-77                      25.00
-        Price of what you keep                    80.00
-
-      """
-    expect run_command("quote 1001 C A=43") == CommandResult { stdout }
-  })
-}
-
-const odd_cents_record: Str = embed "scenes/records/odd_cents.json"
-
-test "a quote counts earlier returns to the cent, and leaves out what's still owed for them" {
-  with_empty_desk(() => {
-    put_on_file(odd_cents_record)
-    stdout = """
-      Quote on order 2002 for Ann Lee
-
-      If you go ahead
-        A.1 Winter Boot, size 40            129.99  to be returned
-        Offer unwound: Second pair 50% off  -44.98
-        Offer unwound: 10% off the order     -8.50
-        Refund                               76.51
-          to card visa                       53.84
-          to voucher gift-1                  18.89
-          to voucher gift-2                   3.78
-        Price of what you keep               80.95
-
-      """
-    expect run_command("quote 2002 A.1 C")
-      == CommandResult { stdout, stderr: "returns: C has already been handed back\n" }
-  })
-}
-
-const mistyped: Str = `{"turned_down":{"size":"4e","corrections":0}}`
-
-test "a quote has a pair that's waiting for the warehouse, but not one that was turned down" {
-  with_desk(() => {
-    leave_pairs([mistyped, `{"waiting":{"exchange":"42"}}`, `"kept"`])
-    stdout = """
-      Quote on order 1001 for Ann Lee
-
-      If every size is in stock
-        B City Loafer, size 41                           to be exchanged for size 42
-        C Beach Sandal, size 42                   60.00  to be returned
-        Offer unwound: Spend 200.00, save 20.00  -20.00
-        Refund                                    40.00
-          to card visa-4242                       30.00
-          to voucher gift-77                      10.00
-        Price of what you keep                   140.00
-
-      If every size is sold out
-        B City Loafer, size 41                    80.00  to be returned, if size 42 is sold out
-        C Beach Sandal, size 42                   60.00  to be returned
-        Offer unwound: Second pair 50% off       -40.00
-        Offer unwound: Spend 200.00, save 20.00  -20.00
-        Refund                                    80.00
-          to card visa-4242                       60.00
-          to voucher gift-77                      20.00
-        Price of what you keep                   100.00
-
-      """
-    expect run_command("quote 1001 C") == CommandResult { stdout }
-  })
-}
-
-test "a quote has a pair that's waiting for a refund, and one that's scanned again" {
-  with_desk(() => {
-    leave_pairs([mistyped, `"kept"`, `{"waiting":"refund"}`])
-    stdout = """
-      Quote on order 1001 for Ann Lee
-
-      If you go ahead
-        A Trail Runner, size 42                  100.00  to be returned
-        C Beach Sandal, size 42                   60.00  to be returned
-        Offer unwound: Second pair 50% off       -40.00
-        Offer unwound: Spend 200.00, save 20.00  -20.00
-        Refund                                   100.00
-          to card visa-4242                       75.00
-          to voucher gift-77                      25.00
-        Price of what you keep                    80.00
-
-      """
-    expect run_command("quote 1001 A") == CommandResult { stdout }
-  })
-}
-
-test "a quote for nothing but a repeat has no sections" {
-  with_desk(() => {
-    scan = each("B", "B=42", "B=45", "B=4e")
-    _ = run_command("settle 1001 {scan}")
-    expect run_command("quote 1001 {scan}") == CommandResult {
-      stdout: "Quote on order 1001 for Ann Lee\n\nThere's nothing new to settle.\n",
-      stderr: "returns: B has already been handed back\n",
-    }
-  })
-}
-
-const free_pair_record: Str = embed "scenes/records/free_pair.json"
-
-test "a quote for a free second pair refunds nothing, and names no payment" {
-  with_empty_desk(() => {
-    put_on_file(free_pair_record)
-    before = disk_contents()
-    stdout = """
-      Quote on order 3003 for Ann Lee
-
-      If every size is in stock
-        B City Loafer, size 41                       to be exchanged for size 42
-        Refund                                 0.00
-        Price of what you keep               100.00
-
-      If every size is sold out
-        B City Loafer, size 41                80.00  to be returned, if size 42 is sold out
-        Offer unwound: Second pair 100% off  -80.00
-        Refund                                 0.00
-        Price of what you keep               100.00
-
-      """
-    expect run_command("quote 3003 B=42") == CommandResult { stdout }
-    expect disk_contents() == before  // This order has no lock file yet.
-  })
-}
-
-test "a quote needs no servers, and changes nothing even if the order is unfinished" {
-  with_desk(() => {
-    Peers.lose_count_of("TRAIL")
-    Peers.decline("gift-77")
-    expect run_command("settle 1001 A=43 B").exit_code == 3
-    Peers.recover()
-
-    before = (disk_contents(), Peers.calls)
-    unset = each("", "PAYMENTS_URL= PAYMENTS_TOKEN= WAREHOUSE_URL= WAREHOUSE_TOKEN= ")
-    expect run_command("{unset}quote 1001 C").exit_code == 0
-    expect (disk_contents(), Peers.calls) == before
-  })
-}
-
-test "wherever a desk stalls, a quote on its order doesn't wait" {
-  with_desk(() => {
-    (stalled, _) = pause_at_each_file_operation("settle 1001 C", 1h, () => {
-      expect start_command("quote 1001 B").wait_for_exit(1s) == 0
-    })
-
-    expect stalled.exit_code == 0 and Peers.refunded() == [3_000, 1_000]
-  })
-}
-
-test "a quote is refused as a return would be, for its arguments or its order" {
-  with_desk(() => {
-    write_file("data/0999/account.json", "?")
-    arguments = each("1001", "1001 A=", "../1001 B", "1002 B", "0999 B", "1001 B B=42")
-    run = run_command("quote {arguments}")
-    expect run.exit_code != 0 and run == run_command("settle {arguments}")
   })
 }
 

@@ -13,6 +13,15 @@ with Peers = fakes.Servers {}
 
 pub const account_file = "data/1001/account.json"
 
+// What a customer may ask for, for pair A of the sample order.
+pub table Wanted | scan: Str {
+  refund         | "A"
+  in_stock       | "A=43"
+  sold_out       | "A=45"
+  typo           | "A=4e"
+  other_typo     | "A=4f"
+}
+
 // Runs a story at a desk that has no order on file. The sample order is in order.json.
 pub fn with_empty_desk(story: fn()) {
   variables: [Str] = [
