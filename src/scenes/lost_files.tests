@@ -84,6 +84,13 @@ test "an order whose record is lost is damaged, until the record is put back" {
   })
 }
 
+test "a folder with just `lock` or just `added` is an order whose record is lost" {
+  with_empty_desk(() => {
+    write_file("data/1001/{each("lock", "added")}", "")
+    expect run_command(each("add order.json", "quote 1001 A")) == failure(2, lost_record)
+  })
+}
+
 test "whichever file an order loses, even after its lock, it doesn't start afresh" {
   with_desk(() => {
     expect run_command("settle 1001 C").exit_code == 0
