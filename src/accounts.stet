@@ -98,15 +98,15 @@ pub spec fn allotment(
 // Each of the first `count` settlements has just those amounts, or an older build's.
 spec fn is_allotted_in_turn(
   order: Order,
-  pairs: [History],
+  histories: [History],
   settlements: [Settlement],
   count: Size,
 ) -> Bool {
   require count <= settlements.size
 
   every at in 0..count {
-    is_even_split(order, settlements, at, due_after(order, pairs, at + 1))
-      or is_old_split(order, settlements, at, due_after(order, pairs, at + 1))
+    is_even_split(order, settlements, at, due_after(order, histories, at + 1))
+      or is_old_split(order, settlements, at, due_after(order, histories, at + 1))
   }
 }
 
@@ -131,14 +131,14 @@ spec fn is_old_split(order: Order, settlements: [Settlement], at: Size, total: I
 }
 
 // All that the customer should have back: what they paid, less the price of what they keep.
-pub spec fn due(order: Order, pairs: [History]) -> Int {
-  kept = pairs.map(history => not history.is_refunded())
+pub spec fn due(order: Order, histories: [History]) -> Int {
+  kept = histories.map(history => not history.is_refunded())
   order.paid.sum() - pricing.cost(order.prices, kept, order.sale.offers)
 }
 
 // What was due after the first `count` settlements.
-spec fn due_after(order: Order, pairs: [History], count: Size) -> Int {
-  kept = pairs.map(history => history.is_kept_after(count))
+spec fn due_after(order: Order, histories: [History], count: Size) -> Int {
+  kept = histories.map(history => history.is_kept_after(count))
   order.paid.sum() - pricing.cost(order.prices, kept, order.sale.offers)
 }
 
@@ -171,29 +171,29 @@ pub fn Account.open(take order: Order) -> Account {
     history.state is :kept and history.exchanges.is_empty()
   }
 
-  pairs = order.prices.map(_ => History.new())
-  Account { order, histories: pairs, settlements: [], confirmations: Map(), chosen: none }
+  histories = order.prices.map(_ => History.new())
+  Account { order, histories, settlements: [], confirmations: Map(), chosen: none }
 }
 
 // Puts a saved account back together. Returns none if its parts don't agree, since any refund that
 // was worked out from them could be wrong.
 pub fn Account.restore(
   take order: Order,
-  take pairs: List<History>,
+  take histories: List<History>,
   take settlements: List<Settlement>,
   take confirmations: Map<Text, Text>,
   take chosen: Id?,
 ) -> Account? {
   claim if result is some(account) {
     account.order == old order
-      and account.histories == old pairs
+      and account.histories == old histories
       and account.settlements == old settlements
       and identical(account.confirmations, old confirmations)
       and account.chosen == old chosen
   }
 
-  if pairs.size != order.prices.size { return none }
-  if not pairs.all(history => history.is_within(settlements.size)) { return none }
+  if histories.size != order.prices.size { return none }
+  if not histories.all(history => history.is_within(settlements.size)) { return none }
   if not settlements.all(settlement => settlement.refunds.size == order.paid.size) { return none }
   if not is_allowed_choice(order, chosen) { return none }
   if not settlements.all(settlement => is_allowed_choice(order, settlement.chosen)) { return none }
@@ -206,14 +206,14 @@ pub fn Account.restore(
       before[payment] == refunded_to(settlements[..at], payment)
     }
 
-    invariant is_allotted_in_turn(order, pairs, settlements, at)
+    invariant is_allotted_in_turn(order, histories, settlements, at)
 
     prove refunded_to_each(order, settlements[..at]) == before
-    total = refund_due(order, pairs, at + 1)
+    total = refund_due(order, histories, at + 1)
     first = order.find_payment(settlement.chosen)
     var after = shares.allot(total, order.paid, before, first)
     if not settlement.leads(before, after) {
-      proof settlements_fit(order, pairs, settlements, at)
+      proof settlements_fit(order, histories, settlements, at)
       after = old_shares.allot(total, order.paid, before, try first)
       if not settlement.leads(before, after) { return none }
       prove refunded_to_each(order, settlements[..at + 1]) == after
@@ -222,8 +222,8 @@ pub fn Account.restore(
     before = after
   }
 
-  proof settlements_fit(order, pairs, settlements, settlements.size)
-  account = Account { order, histories: pairs, settlements, confirmations: Map(), chosen }
+  proof settlements_fit(order, histories, settlements, settlements.size)
+  account = Account { order, histories, settlements, confirmations: Map(), chosen }
   payout_keys = Set.of(account.unconfirmed_payouts().map(payout => payout.key))
   if not confirmations.all((key, _) => payout_keys.has(key)) { return none }
 
@@ -451,30 +451,30 @@ pub fn Account.settle(edit self, answers: [Answer?]) {
   proof one_more_settlement(old self, @histories, @settlements[@settlements.size - 1])
 }
 
-fn settled_histories(pairs: [History], answers: [Answer?], settlement: Size) -> List<History> {
-  require answers.size == pairs.size
-  claim result.size == pairs.size
-  claim every pair in 0..pairs.size { histories.follows(pairs[pair], result[pair]) }
-  claim every pair in 0..pairs.size {
+fn settled_histories(earlier: [History], answers: [Answer?], settlement: Size) -> List<History> {
+  require answers.size == earlier.size
+  claim result.size == earlier.size
+  claim every pair in 0..earlier.size { histories.follows(earlier[pair], result[pair]) }
+  claim every pair in 0..earlier.size {
     result[pair].is_refunded()
-      == (pairs[pair].is_refunded() or histories.earns_refund(pairs[pair].state, answers[pair]))
+      == (earlier[pair].is_refunded() or histories.earns_refund(earlier[pair].state, answers[pair]))
   }
 
-  claim every pair in 0..pairs.size {
-    histories.is_settled_by(pairs[pair], answers[pair], settlement, result[pair])
+  claim every pair in 0..earlier.size {
+    histories.is_settled_by(earlier[pair], answers[pair], settlement, result[pair])
   }
 
-  var settled = copy pairs
+  var settled = copy earlier
   for pair, answer in answers { settled[pair].settle(answer, settlement) }
   settled
 }
 
 // Returns all that the customer should have back after the first `count` settlements.
-fn refund_due(order: Order, pairs: [History], count: Size) -> Cents {
-  require pairs.size == order.prices.size
-  claim result == due_after(order, pairs, count)
+fn refund_due(order: Order, histories: [History], count: Size) -> Cents {
+  require histories.size == order.prices.size
+  claim result == due_after(order, histories, count)
 
-  kept = pairs.map(history => history.is_kept_after(count))
+  kept = histories.map(history => history.is_kept_after(count))
   order.paid.sum() - pricing.bill(order.prices, kept, order.sale.offers).total()
 }
 
@@ -653,14 +653,14 @@ pub fn Account.needs_a_server(self) -> Bool {
 
 // Returns the tag of each pair that has to be scanned again, with the size that doesn't exist.
 pub fn Account.turned_down(self) -> List<(Tag, ShoeSize)> {
-  var pairs = List<(Tag, ShoeSize)>()
+  var to_scan_again = List<(Tag, ShoeSize)>()
   for pair, history in @histories {
     :turned_down(attempt) = history.state else continue
     tag = Tag { original: @order.sale.pairs[pair].tag, generation: history.generation() }
-    pairs.push((tag, attempt.size))
+    to_scan_again.push((tag, attempt.size))
   }
 
-  pairs
+  to_scan_again
 }
 
 // ## What accounts promise

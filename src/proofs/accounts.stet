@@ -1,39 +1,47 @@
 part of accounts
 
-proof fn due_grows(order: Order, pairs: [History], earlier: Size, later: Size) {
-  require pairs.size == order.prices.size, earlier <= later
-  claim 0 <= due_after(order, pairs, earlier) <= due_after(order, pairs, later) <= order.paid.sum()
+proof fn due_grows(order: Order, histories: [History], earlier: Size, later: Size) {
+  require histories.size == order.prices.size, earlier <= later
+  claim 0
+    <= due_after(order, histories, earlier)
+    <= due_after(order, histories, later)
+    <= order.paid.sum()
 
   all = order.prices.map(_ => true)
-  more = pairs.map(history => history.is_kept_after(earlier))
-  fewer = pairs.map(history => history.is_kept_after(later))
+  more = histories.map(history => history.is_kept_after(earlier))
+  fewer = histories.map(history => history.is_kept_after(later))
   pricing.keeping_less_never_costs_more(order.prices, more, all, order.sale.offers)
   pricing.keeping_less_never_costs_more(order.prices, fewer, more, order.sale.offers)
 }
 
-proof fn nothing_is_due_at_first(order: Order, pairs: [History]) {
-  require pairs.size == order.prices.size
-  claim due_after(order, pairs, 0) == 0
+proof fn nothing_is_due_at_first(order: Order, histories: [History]) {
+  require histories.size == order.prices.size
+  claim due_after(order, histories, 0) == 0
 }
 
 // After each settlement, the refunds add up and no payment has had too much.
-proof fn settlements_fit(order: Order, pairs: [History], settlements: [Settlement], count: Size) {
-  require pairs.size == order.prices.size, count <= settlements.size
-  require is_allotted_in_turn(order, pairs, settlements, count)
-  claim refunded_to_each(order, settlements[..count]).sum() == due_after(order, pairs, count)
+proof fn settlements_fit(
+  order: Order,
+  histories: [History],
+  settlements: [Settlement],
+  count: Size,
+) {
+  require histories.size == order.prices.size, count <= settlements.size
+  require is_allotted_in_turn(order, histories, settlements, count)
+  claim refunded_to_each(order, settlements[..count]).sum() == due_after(order, histories, count)
   claim every payment in 0..order.paid.size {
     0 <= refunded_to(settlements[..count], payment) <= order.paid[payment]
   }
 
   got = refunded_to_each(order, settlements[..count])
   if count == 0 {
-    nothing_is_due_at_first(order, pairs)
+    nothing_is_due_at_first(order, histories)
   } else {
-    total = due_after(order, pairs, count)
+    total = due_after(order, histories, count)
     had = refunded_to_each(order, settlements[..count - 1])
     chosen = order.find_payment(settlements[count - 1].chosen)
-    settlements_fit(order, pairs, settlements, count - 1)
-    due_grows(order, pairs, count - 1, count)
+    settlements_fit(order, histories, settlements, count - 1)
+    due_grows(order, histories, count - 1, count)
     if is_even_split(order, settlements, count - 1, total) {
       shares.allotments_add_up(total, order.paid, had, chosen, got)
       prove every payment in 0..order.paid.size {
@@ -62,11 +70,11 @@ proof fn nothing_more_is_allotted(account: Account) {
   }
 }
 
-proof fn one_more_settlement(account: Account, pairs: [History], next: Settlement) {
+proof fn one_more_settlement(account: Account, histories: [History], next: Settlement) {
   require account.settlements.size < Size.max_items()
-  require pairs.size == account.histories.size, next.refunds.size == account.order.paid.size
+  require histories.size == account.histories.size, next.refunds.size == account.order.paid.size
   require every count in 0..=account.settlements.size {
-    due_after(account.order, pairs, count) == due_after(account.order, account.histories, count)
+    due_after(account.order, histories, count) == due_after(account.order, account.histories, count)
   }
 
   require every payment, cents in next.refunds {
@@ -74,14 +82,14 @@ proof fn one_more_settlement(account: Account, pairs: [History], next: Settlemen
       account.order,
       account.settlements,
       next.chosen,
-      due_after(account.order, pairs, account.settlements.size + 1),
+      due_after(account.order, histories, account.settlements.size + 1),
       payment,
     )
   }
 
   claim is_allotted_in_turn(
     account.order,
-    pairs,
+    histories,
     account.settlements + [next],
     account.settlements.size + 1,
   )
@@ -90,7 +98,7 @@ proof fn one_more_settlement(account: Account, pairs: [History], next: Settlemen
   }
 
   all = account.settlements + [next]
-  settlements_fit(account.order, pairs, all, all.size)
+  settlements_fit(account.order, histories, all, all.size)
 }
 
 // Settlements under one choice give each payment what a single one would.
@@ -106,18 +114,18 @@ proof fn as_one_settlement(account: Account, chosen: Id?, earlier: [Settlement],
     )
   } by {
     order = account.order
-    pairs = account.histories
+    histories = account.histories
     had = refunded_to_each(order, earlier)
-    total = due_after(order, pairs, count)
+    total = due_after(order, histories, count)
     prove account.settlements[..earlier.size] == earlier
-    settlements_fit(order, pairs, account.settlements, earlier.size)
+    settlements_fit(order, histories, account.settlements, earlier.size)
     if count == earlier.size {
       shares.allotments_fit(total, order.paid, had, order.find_payment(chosen), payment)
     } else {
-      less = due_after(order, pairs, count - 1)
+      less = due_after(order, histories, count - 1)
       got = refunded_to_each(order, account.settlements[..count - 1])
-      due_grows(order, pairs, earlier.size, count - 1)
-      due_grows(order, pairs, count - 1, count)
+      due_grows(order, histories, earlier.size, count - 1)
+      due_grows(order, histories, count - 1, count)
       shares.two_allotments_are_as_one(
         less,
         total,
@@ -144,9 +152,9 @@ proof fn first_refund_is_spread(order: Order, total: Int, payment: Int) {
   shares.no_choice_gives_each_its_share(total, order.paid, refunded_to_each(order, []), payment)
 }
 
-proof fn all_is_due_at_last(order: Order, pairs: [History], count: Size) {
-  require every history in pairs { history.is_within(count) }
-  claim due_after(order, pairs, count) == due(order, pairs)
+proof fn all_is_due_at_last(order: Order, histories: [History], count: Size) {
+  require every history in histories { history.is_within(count) }
+  claim due_after(order, histories, count) == due(order, histories)
 }
 
 // What these payouts give a payment for a range of settlements.
