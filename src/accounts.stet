@@ -1,5 +1,6 @@
 // An order, and all that has come back from it. These are the rules for settling returns, with no
 // files or servers.
+part accounts/restoring, accounts/scanning, accounts/settling
 part proofs/accounts
 
 import ./histories { Answer, History, Wish }
@@ -48,6 +49,24 @@ pub type Account {
   claim every key, _ in @confirmations { is_payout_key(@order, @settlements.size, key) }
 
   claim every method { follows(old self, self) }
+
+pub fn Account.open(take order: Order) -> Account {
+  claim result.order == old order and result.settlements.is_empty() and result.chosen is none
+  claim every history in result.histories {
+    history.state is :kept and history.exchanges.is_empty()
+  }
+
+  histories = order.prices.map(_ => History.new())
+  Account { order, histories, settlements: [], confirmations: Map(), chosen: none }
+}
+
+pub fn Account.id(self) -> Str { @order.sale.id }
+
+fn is_allowed_choice(order: Order, chosen: Id?) -> Bool {
+  chosen is none or order.find_payment(chosen) is not none
+}
+
+// ## The terms that its claims use
 
 // Nothing that has been settled or confirmed is ever changed.
 pub spec fn follows(earlier: Account, later: Account) -> Bool {
@@ -140,363 +159,6 @@ pub spec fn due(order: Order, histories: [History]) -> Int {
 spec fn due_after(order: Order, histories: [History], count: Size) -> Int {
   kept = histories.map(history => history.is_kept_after(count))
   order.paid.sum() - pricing.cost(order.prices, kept, order.sale.offers)
-}
-
-pub type Refusal =
-  | unknown_tag(Tag)
-  | scanned_twice(Tag)
-  | already_returned(Scan)
-  | already_sold_out(Tag, ShoeSize)
-  | unknown_payment(Id)
-
-pub Refusal is Shown {
-  fn text(self) -> Text {
-    match self {
-      :unknown_tag(tag) => "this order has no pair with the tag {tag}"
-      :scanned_twice(tag) => "{tag} is scanned twice, for different things"
-      :already_returned(earlier) => match earlier.wish {
-        :refund => "{earlier.tag} has already been handed back for a refund"
-        :exchange(size) => "{earlier.tag} has already been handed back in exchange for size {size}"
-      }
-      :already_sold_out(tag, size) =>
-        "{tag} has already been handed back for a refund, as size {size} is sold out"
-      :unknown_payment(id) => "this order has no payment with the id {id}"
-    }
-  }
-}
-
-pub fn Account.open(take order: Order) -> Account {
-  claim result.order == old order and result.settlements.is_empty() and result.chosen is none
-  claim every history in result.histories {
-    history.state is :kept and history.exchanges.is_empty()
-  }
-
-  histories = order.prices.map(_ => History.new())
-  Account { order, histories, settlements: [], confirmations: Map(), chosen: none }
-}
-
-// Puts a saved account back together. Returns none if its parts don't agree, since any refund that
-// was worked out from them could be wrong.
-pub fn Account.restore(
-  take order: Order,
-  take histories: List<History>,
-  take settlements: List<Settlement>,
-  take confirmations: Map<Text, Text>,
-  take chosen: Id?,
-) -> Account? {
-  claim if result is some(account) {
-    account.order == old order
-      and account.histories == old histories
-      and account.settlements == old settlements
-      and identical(account.confirmations, old confirmations)
-      and account.chosen == old chosen
-  }
-
-  if histories.size != order.prices.size { return none }
-  if not histories.all(history => history.is_within(settlements.size)) { return none }
-  if not settlements.all(settlement => settlement.refunds.size == order.paid.size) { return none }
-  if not is_allowed_choice(order, chosen) { return none }
-  if not settlements.all(settlement => is_allowed_choice(order, settlement.chosen)) { return none }
-  if chosen is none and settlements.any(settlement => settlement.chosen is not none) { return none }
-
-  var before = List.filled<Cents>(order.paid.size, 0)
-  for at, settlement in settlements {
-    invariant before.size == order.paid.size
-    invariant every payment in 0..before.size {
-      before[payment] == refunded_to(settlements[..at], payment)
-    }
-
-    invariant is_allotted_in_turn(order, histories, settlements, at)
-
-    prove refunded_to_each(order, settlements[..at]) == before
-    total = refund_due(order, histories, at + 1)
-    first = order.find_payment(settlement.chosen)
-    var after = shares.allot(total, order.paid, before, first)
-    if not settlement.leads(before, after) {
-      proof settlements_fit(order, histories, settlements, at)
-      after = old_shares.allot(total, order.paid, before, try first)
-      if not settlement.leads(before, after) { return none }
-      prove refunded_to_each(order, settlements[..at + 1]) == after
-    }
-
-    before = after
-  }
-
-  proof settlements_fit(order, histories, settlements, settlements.size)
-  account = Account { order, histories, settlements, confirmations: Map(), chosen }
-  payout_keys = Set.of(account.unconfirmed_payouts().map(payout => payout.key))
-  if not confirmations.all((key, _) => payout_keys.has(key)) { return none }
-
-  Account { ..account, confirmations }
-}
-
-// Says whether its refunds take each payment from one amount to the other.
-fn Settlement.leads(self, from: [Cents], to: [Cents]) -> Bool {
-  require from.size == @refunds.size, to.size == @refunds.size
-
-  for payment, cents in @refunds {
-    if cents != to[payment] - from[payment] { return false }
-  }
-
-  true
-}
-
-fn is_allowed_choice(order: Order, chosen: Id?) -> Bool {
-  chosen is none or order.find_payment(chosen) is not none
-}
-
-pub fn Account.id(self) -> Str { @order.sale.id }
-
-// Sends the refunds of later settlements to this payment, as far as it has room for them.
-pub fn Account.choose(edit self, id: Id) {
-  claim succeeds == any payment in @order.sale.payments { payment.id == id }
-  claim @chosen == if succeeds { id } else { old @chosen }
-  claim @histories == old @histories and @settlements == old @settlements
-  claim identical(@confirmations, old @confirmations)
-
-  if @order.find_payment(id) is none { fail Refusal.unknown_payment(id) }
-  @chosen = id
-}
-
-pub spec fn Account.has_taken_back(self, scan: Scan) -> Bool {
-  any pair, bought in @order.sale.pairs {
-    bought.tag == scan.tag.original and @histories[pair].wish(scan.tag.generation) == scan.wish
-  }
-}
-
-pub fn Account.has_all(self, scanned: [Scan]) -> Bool {
-  claim result == every scan in scanned { @has_taken_back(scan) }
-
-  scanned.all(
-    scan => @order.sale.pairs.find_where(bought => bought.tag == scan.tag.original) is some(pair)
-      and @histories[pair].wish(scan.tag.generation) == scan.wish
-  )
-}
-
-// Each pair has been handed back at most once, and nothing has been settled.
-pub spec fn has_only_taken_back(earlier: Account, later: Account) -> Bool {
-  later.order == earlier.order
-    and later.settlements == earlier.settlements
-    and later.chosen == earlier.chosen
-    and identical(later.confirmations, earlier.confirmations)
-    and every pair, history in later.histories {
-      history == earlier.histories[pair]
-        or (history.wish(history.exchanges.size) is some(wish)
-          and histories.is_handed_back(earlier.histories[pair], wish, history))
-    }
-}
-
-spec fn allows(history: History, scan: Scan) -> Bool {
-  (scan.tag.generation == history.exchanges.size and history.state is :kept | :turned_down(_))
-    or history.wish(scan.tag.generation) == scan.wish
-}
-
-// Takes a pair back, to be settled later. Returns false if this was the pair's latest scan too, so
-// that a command can be repeated when nobody knows how far it got.
-pub fn Account.take_back(edit self, scan: Scan) -> Bool {
-  // A scan is accepted if the customer got that pair, and hasn't asked for anything else for it
-  // but sizes that were turned down.
-  claim succeeds == any pair, bought in @order.sale.pairs {
-    bought.tag == scan.tag.original and allows((old @histories)[pair], scan)
-  }
-
-  // The scanned pair then waits for what was asked, and no other pair changes.
-  claim every pair, bought in @order.sale.pairs {
-    if succeeds and result and bought.tag == scan.tag.original {
-      histories.is_handed_back((old @histories)[pair], scan.wish, @histories[pair])
-        and @histories[pair].exchanges.size == scan.tag.generation
-    } else {
-      @histories[pair] == (old @histories)[pair]
-    }
-  }
-
-  // It's skipped just if it repeats the pair's latest scan.
-  claim every pair, bought in @order.sale.pairs {
-    if succeeds and bought.tag == scan.tag.original {
-      @histories[pair].wish(scan.tag.generation) == scan.wish
-        and result == ((old @histories)[pair].wish(scan.tag.generation) != scan.wish)
-    }
-  }
-
-  claim @settlements == old @settlements and identical(@confirmations, old @confirmations)
-  claim @chosen == old @chosen
-
-  pair = @order.sale.pairs.find_where(bought => bought.tag == scan.tag.original)
-    else fail Refusal.unknown_tag(scan.tag)
-  if scan.tag.generation > @histories[pair].generation() { fail Refusal.unknown_tag(scan.tag) }
-  if @histories[pair].wish(scan.tag.generation) is some(wish) {
-    if wish == scan.wish { return false }
-    if wish is :exchange(size)
-        and @histories[pair].outcome(scan.tag.generation) is some(:refunded(_)) {
-      fail Refusal.already_sold_out(scan.tag, size)
-    }
-
-    if not @histories[pair].is_turned_down(scan.tag.generation) {
-      fail Refusal.already_returned(Scan { tag: scan.tag, wish })
-    }
-  }
-
-  @histories[pair].hand_back(scan.wish)
-  prove @histories.map(history => not history.is_refunded())
-    == (old @histories).map(history => not history.is_refunded())
-  true
-}
-
-// The tags of a command's scans. A new scan that's given twice is both taken and repeated.
-pub data Intake { taken: Set<Tag>, repeated: List<Tag> }
-
-// Takes back the pairs of one command. If it fails, it may have taken some, so the account mustn't
-// be saved.
-pub fn Account.take_back_all(edit self, scanned: [Scan]) -> Intake {
-  claim has_only_taken_back(old self, self)
-  claim if succeeds { due(@order, @histories) == due(@order, old @histories) }
-  claim if succeeds {
-    every scan in scanned {
-      @has_taken_back(scan) and Account.take_back(_, scan) returned _
-    }
-  }
-
-  claim before Account.take_back(_, scan) { scanned.has(scan) }
-  claim if succeeds { Account.take_back never failed }
-
-  // Nothing is taken just if every scan is a repeat, and then nothing changes.
-  claim if succeeds {
-    result.taken.is_empty() == every scan in scanned { (old self).has_taken_back(scan) }
-  }
-
-  claim if succeeds and result.taken.is_empty() { @histories == old @histories }
-
-  var wishes = Map<Tag, Wish>(), taken = Set<Tag>(), repeated = List<Tag>()
-  for at, scan in scanned {
-    invariant every done in 0..at { @has_taken_back(scanned[done]) }
-    invariant every done in 0..at { wishes.get(scanned[done].tag) == scanned[done].wish }
-    invariant has_only_taken_back(old self, self)
-    invariant if taken.is_empty() { @histories == old @histories }
-
-    if wishes.get_or_insert(scan.tag, scan.wish) != scan.wish {
-      fail Refusal.scanned_twice(scan.tag)
-    }
-
-    if @take_back(scan) { taken.add(scan.tag) } else { repeated.push(scan.tag) }
-  }
-
-  prove @histories.map(history => not history.is_refunded())
-    == (old @histories).map(history => not history.is_refunded())
-  Intake { taken, repeated }
-}
-
-// Settles every waiting pair that can be, and reprices the rest. `answers` has what the warehouse
-// said about each of the order's pairs, if anything.
-pub fn Account.settle(edit self, answers: [Answer?]) {
-  require answers.size == @histories.size
-  claim every pair in 0..@histories.size {
-    @histories[pair].is_refunded()
-      == ((old @histories)[pair].is_refunded()
-        or histories.earns_refund((old @histories)[pair].state, answers[pair]))
-  }
-
-  // Each pair gets its own answer, and no other pair's.
-  claim every pair in 0..@histories.size {
-    histories.is_settled_by(
-      (old @histories)[pair],
-      answers[pair],
-      (old @settlements).size,
-      @histories[pair],
-    )
-  }
-
-  // There's a new settlement just if a pair has been exchanged or refunded.
-  claim (@settlements == old @settlements) == every pair in 0..@histories.size {
-    @histories[pair].exchanges == (old @histories)[pair].exchanges
-      and @histories[pair].is_refunded() == (old @histories)[pair].is_refunded()
-  }
-
-  // The refund follows the choice that stands.
-  claim @has_kept_to(@chosen, old @settlements)
-  claim every count in 0..=(old @settlements).size {
-    if (old self).has_kept_to(@chosen, (old @settlements)[..count]) {
-      @has_kept_to(@chosen, (old @settlements)[..count])
-    }
-  }
-
-  claim every payment in 0..@order.paid.size {
-    refunded_to(@settlements, payment)
-      == allotment(@order, old @settlements, @chosen, due(@order, @histories), payment)
-  }
-
-  claim identical(@confirmations, old @confirmations) and @chosen == old @chosen
-
-  settled = settled_histories(@histories, answers, @settlements.size)
-
-  // What was due after each earlier settlement stays as it was.
-  prove every count in 0..=@settlements.size {
-    due_after(@order, settled, count) == due_after(@order, @histories, count)
-  } by {
-    prove settled.map(history => history.is_kept_after(count))
-      == @histories.map(history => history.is_kept_after(count))
-  }
-
-  // If no pair has a new outcome, there are only sizes that were turned down to record.
-  if settled.all(history => history.is_within(@settlements.size)) {
-    proof nothing_more_is_allotted(self)
-    prove due(@order, settled) == due(@order, @histories)
-    @histories = settled
-    return
-  }
-
-  proof all_is_due_at_last(@order, settled, @settlements.size + 1)
-  refunds = @next_refunds(refund_due(@order, settled, @settlements.size + 1))
-  @histories = settled
-  @settlements.push(Settlement { refunds, chosen: @chosen })
-  proof one_more_settlement(old self, @histories, @settlements[@settlements.size - 1])
-}
-
-fn settled_histories(earlier: [History], answers: [Answer?], settlement: Size) -> List<History> {
-  require answers.size == earlier.size
-  claim result.size == earlier.size
-  claim every pair in 0..earlier.size { histories.follows(earlier[pair], result[pair]) }
-  claim every pair in 0..earlier.size {
-    result[pair].is_refunded()
-      == (earlier[pair].is_refunded() or histories.earns_refund(earlier[pair].state, answers[pair]))
-  }
-
-  claim every pair in 0..earlier.size {
-    histories.is_settled_by(earlier[pair], answers[pair], settlement, result[pair])
-  }
-
-  var settled = copy earlier
-  for pair, answer in answers { settled[pair].settle(answer, settlement) }
-  settled
-}
-
-// Returns all that the customer should have back after the first `count` settlements.
-fn refund_due(order: Order, histories: [History], count: Size) -> Cents {
-  require histories.size == order.prices.size
-  claim result == due_after(order, histories, count)
-
-  kept = histories.map(history => history.is_kept_after(count))
-  order.paid.sum() - pricing.bill(order.prices, kept, order.sale.offers).total()
-}
-
-// Returns what each payment would get from a settlement that brings the order's refunds to `total`.
-pub fn Account.next_refunds(self, total: Cents) -> List<Cents> {
-  claim result.size == @order.paid.size
-  claim every payment, cents in result {
-    refunded_to(@settlements, payment) + cents
-      == allotment(@order, @settlements, @chosen, total, payment)
-  }
-
-  claim result.sum() == total - due(@order, @histories)
-
-  before = List.filled_by<Cents>(
-    @order.paid.size,
-    payment => @settlements.sum(settlement => settlement.refunds[payment]),
-  )
-  prove refunded_to_each(@order, @settlements) == before
-  after = shares.allot(total, @order.paid, before, @order.find_payment(@chosen))
-  proof refunds_add_up(self)
-  proof shares.allotments_add_up(total, @order.paid, before, @order.find_payment(@chosen), after)
-  List.filled_by<Cents>(after.size, payment => after[payment] - before[payment])
 }
 
 // ## Work for the servers
