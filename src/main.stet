@@ -123,6 +123,9 @@ fn quote(orders_store: Store, id: Id, scanned: [Scan], chosen: Id?) {
   var account = orders_store.load(id)
   intake = account.take_back_all(scanned)
   if chosen is some(payment) { account.choose(payment) }
+
+  // `Desk.settle` notes a new scan that's given twice, since it has saved the first by then. A
+  // quote saves nothing, so it mustn't say that such a pair has already been handed back.
   desk.note_repeats(intake.repeated.filter(tag => not intake.taken.has(tag)))
   io.write_stdout(statements.quote(account))
 }
@@ -131,7 +134,15 @@ fn open_desk(take orders_store: Store) -> Desk {
   Desk { store: orders_store, warehouse: warehouse.configured(), payments: payments.configured() }
 }
 
-fn settle(returns_desk: Desk, id: Id, scanned: [Scan], agreed: Amount?, chosen: Id?) -> u8 {
+// Has the desk settle an order, for `settle` or `resume`. It then prints the statement, and says
+// what's left to do.
+fn settle_and_print(
+  returns_desk: Desk,
+  id: Id,
+  scanned: [Scan],
+  agreed: Amount?,
+  chosen: Id?,
+) -> u8 {
   account = returns_desk.settle(id, scanned, agreed, chosen)
   var exit_code: u8 = if account.is_finished() { done } else { unfinished }
   io.write_stdout(statements.statement(account)) catch e {
@@ -146,8 +157,11 @@ fn settle(returns_desk: Desk, id: Id, scanned: [Scan], agreed: Amount?, chosen: 
   report(exit_code, "order {id} isn't finished, so run `returns resume` later")
 }
 
-// Settles a customer's scans. After a fault, the clerk has to know whether to hand the pairs back.
-fn take_back(returns_desk: Desk, id: Id, scanned: [Scan], terms: Terms) -> u8 {
+// How much of a `settle` command is known to be on the disk, after a fault.
+type KnownSaved = nothing | all_but_choice(Id) | everything
+
+// The `settle` command. After a fault, the clerk has to know whether to hand the pairs back.
+fn settle_or_explain_fault(returns_desk: Desk, id: Id, scanned: [Scan], terms: Terms) -> u8 {
   // The order is only said to be saved if a save went through, or its record has every scan.
   claim before report_saved(_) {
     Store.save returned _
@@ -161,32 +175,44 @@ fn take_back(returns_desk: Desk, id: Id, scanned: [Scan], terms: Terms) -> u8 {
   // It's always said if a fault stops the desk after a save.
   claim not (Store.save returned _) or Desk.settle returned _ or report_saved(id) called
 
-  settle(returns_desk, id, scanned, terms.agreed, terms.to) catch e {
-    match e {
-      desk.Stopped(fault) => {
-        _ = report(failed, "{fault}")
-        report_saved(id)
-      }
-      io.Error(fault) => {
-        _ = report(failed, "{fault}")
-        account = returns_desk.store.load_after_fault(id) else return failed
-        if not account.has_all(scanned) { return failed }
-        if terms.to is some(payment) and account.chosen != payment {
-          _ = report(
-            failed,
-            "--to {payment} isn't saved, so run this command again before `resume`",
-          )
-        }
-
-        report_saved(id)
-      }
+  settle_and_print(returns_desk, id, scanned, terms.agreed, terms.to) catch e {
+    (fault, is_after_save) = match e {
+      desk.Stopped(stopped) => (stopped.cause, true)
+      io.Error(cause) => (cause, false)
       else => fail e
     }
+
+    _ = report(failed, "{fault}")
+    saved: KnownSaved = if is_after_save {
+      :everything
+    } else {
+      find_saved(returns_desk.store, id, scanned, terms.to)
+    }
+
+    advise_clerk(id, saved)
+    failed
   }
 }
 
-fn report_saved(id: Id) -> u8 {
-  report(failed, "order {id} is saved, so keep the pairs and run `returns resume` later")
+// Even if no save went through, the record may have the scans. An earlier run may have saved them,
+// or this run's save may have failed only at its last step.
+fn find_saved(orders_store: Store, id: Id, scanned: [Scan], chosen: Id?) -> KnownSaved {
+  account = orders_store.load_after_fault(id) else return :nothing
+  if not account.has_all(scanned) { return :nothing }
+  if chosen is some(payment) and account.chosen != payment { return :all_but_choice(payment) }
+  :everything
+}
+
+fn advise_clerk(id: Id, saved: KnownSaved) {
+  if saved is :all_but_choice(payment) {
+    _ = report(failed, "--to {payment} isn't saved, so run this command again before `resume`")
+  }
+
+  if saved is not :nothing { report_saved(id) }
+}
+
+fn report_saved(id: Id) {
+  _ = report(failed, "order {id} is saved, so keep the pairs and run `returns resume` later")
 }
 
 // An order that can't be finished, or even read, holds up no other.
@@ -210,7 +236,7 @@ fn resume(returns_desk: Desk) -> u8 {
 
     outcome = {
       if returns_desk.store.load(id).is_finished() { continue }
-      settle(returns_desk, id, [], agreed: none, chosen: none)
+      settle_and_print(returns_desk, id, [], agreed: none, chosen: none)
     } catch e {
       match e {
         io.Error { reason: :busy, .. } =>
@@ -231,7 +257,8 @@ fn run(command: Command) -> u8 {
   match command {
     :add(file) => add(orders_store, file.path())
     :quote(id, scanned, terms) => quote(orders_store, id, scanned, terms.to)
-    :settle(id, scanned, terms) => return take_back(open_desk(orders_store), id, scanned, terms)
+    :settle(id, scanned, terms) =>
+      return settle_or_explain_fault(open_desk(orders_store), id, scanned, terms)
     :resume => return resume(open_desk(orders_store))
     :show(id) => io.write_stdout(statements.statement(orders_store.load(id)))
   }
