@@ -73,9 +73,12 @@ spec fn Saved.describes(self, account: Account) -> Bool {
 // ## Whether an order is on file
 
 type Status =
-  | unknown  // There's no record, `added` or `lock`, as after an interrupted `add`.
-  | lost  // There's `added` or `lock`, but no record.
-  | on_file(record: List<u8>)  // The record may yet turn out to be damaged.
+  // There's no record, `added` or `lock`, as after an interrupted `add`.
+  | unknown
+  // There's `added` or `lock`, but no record.
+  | lost
+  // There's a record, though it may turn out to be damaged.
+  | on_file(record: List<u8>)
 
 fn Store.look_up(self, id: Id) -> Status {
   // `add` starts an unknown order afresh, so one whose record is lost or merely can't be read
@@ -172,6 +175,8 @@ fn Store.lock_folder(self, id: Id) -> io.Lock {
 }
 
 fn Store.lock_file(self, id: Id) -> io.File {
+  claim if fails Refusal(_) { Store.look_up(_, id) returned :unknown }
+
   // The file is only made beside a record, or it would turn an unknown order into a lost one.
   if not io.exists(@lock_path(id)) {
     match @look_up(id) {
@@ -201,6 +206,7 @@ pub fn Store.load(self, id: Id) -> Account {
   }
 
   claim if fails Refusal(_) { io.read failed io.Error { reason: :missing, .. } }
+  claim if fails Refusal(_) { Store.look_up(_, id) returned :unknown }
 
   match @look_up(id) {
     :unknown => fail Refusal.unknown_order(id)
