@@ -1,5 +1,6 @@
 // How older builds shared what a chosen payment had no room for. It's only for checking the
-// settlements that they saved, which have to stand, so it mustn't change.
+// settlements that they saved, which have to stand, so it mustn't change. That's why it runs no
+// code from shares.stet, however alike they look. Only its claims use that module.
 import ./money { Cents }
 import ./shares
 
@@ -34,11 +35,18 @@ fn spread(refund: Cents, paid: [Cents], had: [Cents]) -> List<Cents> {
     invariant had_later <= refund_left <= paid_left and parts.sum() + refund_left == refund
 
     had_later -= had[at]
-    part = shares.proportion(refund_left, cents, paid_left).clamp(had[at], refund_left - had_later)
+    part = proportion(refund_left, cents, paid_left).clamp(had[at], refund_left - had_later)
     parts.push(part)
     refund_left -= part
     paid_left -= cents
   }
 
   parts
+}
+
+fn proportion(refund: Cents, paid: Cents, total: Int) -> Cents {
+  require refund <= total, paid <= total
+
+  if total == 0 { return 0 }
+  refund.mul_div(paid, total, :floor) else never
 }

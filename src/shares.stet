@@ -91,7 +91,7 @@ fn spread_sum(sum: Cents, paid: [Cents], had: [Cents]) -> List<Cents> {
   shares
 }
 
-pub fn proportion(refund: Cents, paid: Cents, total: Int) -> Cents {
+fn proportion(refund: Cents, paid: Cents, total: Int) -> Cents {
   require refund <= total, paid <= total
   claim result == exact_proportion(refund, paid, total)
 
