@@ -1,5 +1,5 @@
-fn first_spread(refund: Cents, paid: [Cents]) -> List<Cents> {
-  allot(refund, paid, List.filled<Cents>(paid.size, 0), none)
+fn first_spread(due: Cents, paid: [Cents]) -> List<Cents> {
+  allot(due, paid, List.filled<Cents>(paid.size, 0), none)
 }
 
 test "a refund is spread in proportion to what was paid" {
@@ -28,10 +28,10 @@ test "a share is off its exact proportion by less than a cent for each payment" 
   wanted: u32,
 ) {
   paid = amounts.map(amount => Cents(amount))
-  total: Int = paid.sum()
-  refund = Int(wanted) % (total + 1)
-  for at, part in first_spread(refund, paid) {
-    expect (part * total - refund * paid[at]).abs() < max(paid.size * total, 1)
+  all_paid: Int = paid.sum()
+  due = Int(wanted) % (all_paid + 1)
+  for at, part in first_spread(due, paid) {
+    expect (part * all_paid - due * paid[at]).abs() < max(paid.size * all_paid, 1)
   }
 }
 
@@ -62,32 +62,32 @@ test "whatever each payment has had, two refunds are allotted as one would be" (
   paid = parts.map(part => Cents(part.paid))
   had = parts.map(part => Cents(min(part.had, part.paid)))
   chosen: Size? = if parts.is_empty() { none } else { choice % parts.size }
-  totals = wanted.map(cents => had.sum() + cents % (paid.sum() - had.sum() + 1)).sorted()
+  dues = wanted.map(cents => had.sum() + cents % (paid.sum() - had.sum() + 1)).sorted()
 
-  together = allot(totals[1], paid, had, chosen)
-  expect allot(totals[1], paid, allot(totals[0], paid, had, chosen), chosen) == together
-  expect together.sum() == totals[1]
+  together = allot(dues[1], paid, had, chosen)
+  expect allot(dues[1], paid, allot(dues[0], paid, had, chosen), chosen) == together
+  expect together.sum() == dues[1]
   for at, cents in together { expect had[at] <= cents <= paid[at] }
 }
 
 // ## A slow model, written from README.md
 
-fn usual_shares(sum: Int, paid: [Int]) -> List<Int> {
+fn usual_shares(base: Int, paid: [Int]) -> List<Int> {
   var shares = List<Int>()
   for at, cents in paid {
-    shares.push(if cents == 0 { 0 } else { (sum - shares.sum()) * cents / paid[at..].sum() })
+    shares.push(if cents == 0 { 0 } else { (base - shares.sum()) * cents / paid[at..].sum() })
   }
 
   shares
 }
 
-// Tries every sum, and returns how the other payments end with each that makes the total right.
-fn even_splits(total: Int, paid: [Int], had: [Int]) -> List<List<Int>> {
+// Tries every base, and returns how the other payments end with each that gives them what's due.
+fn even_splits(due: Int, paid: [Int], had: [Int]) -> List<List<Int>> {
   var splits = List<List<Int>>()
-  for sum in 0..=paid.sum() {
-    usual = usual_shares(sum, paid)
+  for base in 0..=paid.sum() {
+    usual = usual_shares(base, paid)
     split = List.filled_by<Int>(paid.size, at => max(usual[at], had[at]))
-    if split.sum() == total { splits.push(split) }
+    if split.sum() == due { splits.push(split) }
   }
 
   splits
@@ -95,7 +95,7 @@ fn even_splits(total: Int, paid: [Int], had: [Int]) -> List<List<Int>> {
 
 data SmallPart { paid: u8, had: u8 }
 
-test "whatever each has had, the others end with their shares of one sum, or with what they had" (
+test "whatever each has had, the others end with their shares of one base, or with what they had" (
   parts: [SmallPart; 5],
   wanted: u16,
   choice: u8,
@@ -103,15 +103,14 @@ test "whatever each has had, the others end with their shares of one sum, or wit
   paid = parts.map(part => Cents(part.paid))
   had = parts.map(part => Cents(min(part.had, part.paid)))
   chosen = choice % parts.size
-  refund = had.sum() + wanted % (paid.sum() - had.sum() + 1)
+  due = had.sum() + wanted % (paid.sum() - had.sum() + 1)
 
-  var others = allot(refund, paid, had, chosen).map(cents => Int(cents))
+  var others = allot(due, paid, had, chosen).map(cents => Int(cents))
   var others_paid = paid.map(cents => Int(cents)), others_had = had.map(cents => Int(cents))
   to_chosen = others.remove(chosen)
-  expect to_chosen
-    == min(others_paid.remove(chosen), others_had.remove(chosen) + refund - had.sum())
+  expect to_chosen == min(others_paid.remove(chosen), others_had.remove(chosen) + due - had.sum())
 
-  splits = even_splits(refund - to_chosen, others_paid, others_had)
+  splits = even_splits(due - to_chosen, others_paid, others_had)
   expect not splits.is_empty()
   for split in splits { expect others == split }
 }

@@ -147,7 +147,7 @@ pub proof fn refunds_add_up(account: Account) {
 pub proof fn refunds_are_spread_until_a_choice(account: Account, count: Size) {
   require account.chosen is none, count <= account.settlements.size
   claim every payment in 0..account.order.paid.size {
-    refunded_to(account.settlements[..count], payment) == shares.share(
+    refunded_to(account.settlements[..count], payment) == shares.usual_share(
       due_after(account.order, account.histories, count),
       account.order.paid,
       payment,

@@ -143,9 +143,9 @@ proof fn as_one_settlement(account: Account, chosen: Id?, earlier: [Settlement],
 
 proof fn first_refund_is_spread(order: Order, total: Int, payment: Int) {
   require 0 <= total <= order.paid.sum(), 0 <= payment < order.paid.size
-  claim allotment(order, [], none, total, payment) == shares.share(total, order.paid, payment)
+  claim allotment(order, [], none, total, payment) == shares.usual_share(total, order.paid, payment)
 
-  prove every other in 0..order.paid.size { shares.share(total, order.paid, other) >= 0 } by {
+  prove every other in 0..order.paid.size { shares.usual_share(total, order.paid, other) >= 0 } by {
     shares.shares_grow_within_paid(total, total, order.paid, other)
   }
 
