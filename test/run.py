@@ -19,6 +19,7 @@ sys.dont_write_bytecode = True
 sys.path.insert(0, str(examples))
 from servers import Servers
 
+program = os.environ["PROGRAM"]
 servers = Servers(int(os.environ["PORT"]))
 threading.Thread(target=servers.serve_forever, daemon=True).start()
 for name in ["WAREHOUSE", "PAYMENTS"]:
@@ -26,9 +27,15 @@ for name in ["WAREHOUSE", "PAYMENTS"]:
     os.environ[f"{name}_TOKEN"] = "placeholder-token"
 
 
-def returns(*arguments):
-    command = [os.environ["PROGRAM"], *arguments]
-    return subprocess.run(command, check=True, stdout=subprocess.PIPE, text=True).stdout
+# Runs a command to its end, and checks its exit code. The options are for `subprocess.run`.
+def returns(*arguments, exit_code=0, **options):
+    run = subprocess.run([program, *arguments], capture_output=True, text=True, **options)
+    assert run.returncode == exit_code, run
+    return run
+
+
+def start_returns(*arguments):
+    return subprocess.Popen([program, *arguments], stdout=subprocess.DEVNULL)
 
 
 def refunded(order):
@@ -41,25 +48,25 @@ def refunded(order):
 
 def test_no_command_starts_a_folder_of_orders():
     for arguments in [["add", examples / "order.json"], ["settle", "1001", "B"], ["resume"], ["show", "1001"]]:
-        run = subprocess.run([os.environ["PROGRAM"], *arguments], capture_output=True, text=True)
-        assert run.returncode == 2 and '"data"' in run.stderr and "RETURNS_DIR" in run.stderr, run
+        run = returns(*arguments, exit_code=2)
+        assert '"data"' in run.stderr and "RETURNS_DIR" in run.stderr, run
         assert not os.path.exists("data")
 
 
 def test_the_example():
     returns("add", examples / "order.json")
-    statement = returns("settle", "1001", "A=43", "B=45")
-    assert statement == returns("show", "1001")
+    statement = returns("settle", "1001", "A=43", "B=45").stdout
+    assert statement == returns("show", "1001").stdout
     assert "37.50  sent, reference re_1" in statement, statement
     assert servers.reservations == [{"order": "1001", "tag": "A.1", "sku": "TRAIL", "size": "43"}]
     assert refunded("1001") == {"visa-4242": 3750, "gift-77": 1250}
-    assert returns("resume") == ""
+    assert returns("resume").stdout == ""
 
 
 def test_a_mistyped_size():
-    run = subprocess.run([os.environ["PROGRAM"], "settle", "1001", "C=4e"], capture_output=True, text=True)
-    assert run.returncode == 3 and "scan C again" in run.stderr, run
-    assert "4e" not in returns("settle", "1001", "C=43")
+    run = returns("settle", "1001", "C=4e", exit_code=3)
+    assert "scan C again" in run.stderr, run
+    assert "4e" not in returns("settle", "1001", "C=43").stdout
     assert servers.reservations[1:] == [{"order": "1001", "tag": "C.1", "sku": "SANDAL", "size": "43"}]
     assert refunded("1001") == {"visa-4242": 3750, "gift-77": 1250}
 
@@ -80,8 +87,8 @@ def test_an_old_order_with_long_ids():
         "settlements": [],
         "confirmations": {},
     }))
-    run = subprocess.run([os.environ["PROGRAM"], "resume"], capture_output=True, text=True)
-    assert run.returncode == 3 and f"scan {tag} again" in run.stderr, run
+    run = returns("resume", exit_code=3)
+    assert f"scan {tag} again" in run.stderr, run
     assert servers.answers["/reservations", f"{order}:{tag}.1"] == {"status": "no_such_size"}
     returns("settle", order, tag)
     assert refunded(order) == {payment: 10000}
@@ -119,7 +126,7 @@ def test_a_cleared_lock_lets_no_other_desk_in():
 
     def reserve(request):
         os.remove("data/cleared/lock")
-        rivals.append(subprocess.Popen([os.environ["PROGRAM"], "settle", "cleared", "B"], stdout=subprocess.DEVNULL))
+        rivals.append(start_returns("settle", "cleared", "B"))
         time.sleep(0.5)
         assert not os.path.exists("data/cleared/lock")
         return Servers.reserve(servers, request)
@@ -127,21 +134,20 @@ def test_a_cleared_lock_lets_no_other_desk_in():
     with unittest.mock.patch.object(servers, "reserve", reserve):
         returns("settle", "cleared", "A=43")
     assert [rival.wait() for rival in rivals] == [0]
-    assert returns("show", "cleared").count("sent, reference") == 2
-    assert subprocess.run([os.environ["PROGRAM"], "settle", "cleared", "B=43"], capture_output=True).returncode == 1
+    assert returns("show", "cleared").stdout.count("sent, reference") == 2
+    returns("settle", "cleared", "B=43", exit_code=1)
 
 
 def test_a_return_that_outgrows_the_size_limit_is_said_to_be_saved():
     pathlib.Path("order.json").write_text((examples / "order.json").read_text().replace("1001", "full"))
     returns("add", "order.json")
-    run = subprocess.run(
-        [os.environ["PROGRAM"], "settle", "full", "A=43", "B"],
-        capture_output=True,
-        text=True,
+    run = returns(
+        "settle", "full", "A=43", "B",
+        exit_code=2,
         preexec_fn=lambda: resource.setrlimit(resource.RLIMIT_FSIZE, (750, 750)),
     )
     fault, notice = run.stderr.splitlines()
-    assert run.returncode == 2 and "data/full/account.json" in fault, run
+    assert "data/full/account.json" in fault, run
     assert notice == "returns: order full is saved, so keep the pairs and run `returns resume` later"
     returns("resume")
     assert refunded("full") == {"visa-4242": 3750, "gift-77": 1250}
@@ -155,9 +161,8 @@ def test_a_quote_neither_waits_nor_writes():
     before = files()
     with open("data/1002/lock", "r+") as lock:
         fcntl.flock(lock, fcntl.LOCK_EX)
-        command = [os.environ["PROGRAM"], "quote", "1002", "B"]
-        run = subprocess.run(command, env={}, capture_output=True, text=True, timeout=30)
-    assert run.returncode == 0 and quoted_refund(run.stdout) == "81.00", run
+        run = returns("quote", "1002", "B", env={}, timeout=30)
+    assert quoted_refund(run.stdout) == "81.00", run
     assert files() == before
 
 
@@ -192,25 +197,21 @@ def quoted_shares(quote):
 
 def test_a_huge_order(pair_count=10_000, payment_count=100):
     paid = add_huge_order("huge", pair_count, payment_count)
-    quote = returns("quote", "huge", *[f"T{i}=43" for i in range(pair_count)])
+    quote = returns("quote", "huge", *[f"T{i}=43" for i in range(pair_count)]).stdout
     assert quoted_shares(quote) == paid
 
     # A fifth of the pairs are exchanged, at the second try. Then eight desks take everything back at
     # the same time.
     exchanged = range(0, pair_count, 5)
-    command = [os.environ["PROGRAM"], "settle", "huge", *[f"T{i}=4e" for i in exchanged]]
-    run = subprocess.run(command, capture_output=True, text=True)
-    assert run.returncode == 3 and run.stderr.count("there's no size 4e") == len(exchanged)
+    run = returns("settle", "huge", *[f"T{i}=4e" for i in exchanged], exit_code=3)
+    assert run.stderr.count("there's no size 4e") == len(exchanged)
     returns("settle", "huge", *[f"T{i}=43" for i in exchanged], "--agreed", quoted_refund(quote))
     tags = [f"T{i}.1" if i in exchanged else f"T{i}" for i in range(pair_count)]
-    desks = [
-        subprocess.Popen([os.environ["PROGRAM"], "settle", "huge", *tags[i::8]], stdout=subprocess.DEVNULL)
-        for i in range(8)
-    ]
+    desks = [start_returns("settle", "huge", *tags[i::8]) for i in range(8)]
     assert [desk.wait() for desk in desks] == [0] * 8
     assert refunded("huge") == paid
-    assert returns("show", "huge").count("sent, reference") == 8 * payment_count
-    assert returns("resume") == ""
+    assert returns("show", "huge").stdout.count("sent, reference") == 8 * payment_count
+    assert returns("resume").stdout == ""
 
 
 def test_choices_on_a_huge_order(pair_count=10_000, payment_count=100):
@@ -218,7 +219,7 @@ def test_choices_on_a_huge_order(pair_count=10_000, payment_count=100):
     quoted = collections.Counter()
     for visit, chosen in enumerate(["p99", "p0", "p50"]):
         arguments = ["choosy", *[f"T{i}" for i in range(visit, pair_count, 3)], "--to", chosen]
-        quoted.update(quoted_shares(returns("quote", *arguments)))
+        quoted.update(quoted_shares(returns("quote", *arguments).stdout))
         returns("settle", *arguments)
         assert refunded("choosy") == quoted and quoted[chosen] == paid[chosen]
     assert refunded("choosy") == paid
