@@ -73,8 +73,8 @@ of orders to be shared, and never rolled back.
 - A damaged order is never overwritten. `resume` goes on past one that's damaged, can't be read or
   stays unfinished, and exits with 2 if any was damaged or unreadable. A folder that has no record,
   `added` or `lock` is no order, whatever else is in it.
-- `settle` also retries its order's unconfirmed calls. Each run tries a call up to three times, for
-  five seconds each, and waits up to about 30 seconds between them if the server sends Retry-After.
+- `settle` also retries its order's unconfirmed calls. Each run tries a call up to three times, and
+  waits up to about 30 seconds between them if the server sends Retry-After.
 - `add` and `settle` wait their turn for an order that another desk has. `resume` waits five seconds,
   and then counts it as unfinished. If a desk on another machine has it next, that's another five.
 - If a statement can't be printed, the return stands. The command says so, and exits with 2.
