@@ -189,9 +189,9 @@ record is noticed by `added` or `lock`. If those go too, the order counts as nev
 **Update all the desks together, whether or not they use `--to`.** An older build that shares the
 folder of orders can go wrong in these ways:
 
-- It doesn't lock an order as this build does. Most older builds lock only the file `lock`, so they
-  depend on it even on one machine, and the earliest don't keep this build out at all. A paid refund
-  could then be forgotten, and a pair settled twice.
+- It takes only one of an order's two locks. Most lock just the file `lock`, and so depend on it even
+  on one machine. The earliest lock just the folder, which another machine may not see. Either way, a
+  paid refund could be forgotten, and a pair settled twice.
 - It doesn't notice that an order has lost its record.
 - It may call a sound order damaged, and leave it alone. That can happen while a mistyped size is being
   put right, or once a payment has been chosen, even in a build that knows `--to`.
