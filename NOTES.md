@@ -70,9 +70,8 @@ of orders to be shared, and never rolled back.
 - A refused command gives just one reason. A wrong argument comes first, and then a missing folder of
   orders, or a file in its place. A refused scan comes ahead of a payment that the order doesn't have,
   and that comes ahead of a wrong agreed amount.
-- A damaged order is never overwritten. `resume` goes on past one that's damaged, can't be read or
-  stays unfinished, and exits with 2 if any was damaged or unreadable. A folder that has no record,
-  `added` or `lock` is no order, whatever else is in it.
+- `resume` goes on past any order that it can't read or finish, and exits with 2 if one was damaged or
+  unreadable. A folder that has no record, `added` or `lock` is no order, whatever else is in it.
 - `settle` also retries its order's unconfirmed calls. Each run tries a call up to three times, and
   waits up to about 30 seconds between them if the server sends Retry-After.
 - `add` and `settle` wait their turn for an order that another desk has. `resume` waits five seconds,
